@@ -1,0 +1,45 @@
+const header = "test,load,angle,force\n"
+
+test "columns are found by name, and numbers are kept exactly" {
+  tests = parse("Angle, rig, Force, Test, Load\r\n-2.5, north, 0.000001, run-7, 1.5e3\r\n")
+  point = Point { load: 1_500_000_000, angle: -2_500_000 }
+  expect tests.values() == [Test { name: "run-7", point, force: 1 }]
+  expect tests.keys() == [point]
+}
+
+test "the ends of each range are accepted" {
+  expect parse("{header}a,1e8,360,1e8\n{"b".repeat(32)},-1e8,-360,-1e8\n").size == 2
+}
+
+fn complaint(text: Str) -> Text {
+  _ = parse(text) catch e { return "{e}" }
+  "accepted"
+}
+
+test "a number is never rounded or clamped" {
+  for (row, column) in [
+    ("a,1.0000001,0,0", "load"),
+    ("a,100000000.000001,0,0", "load"),
+    ("a,0,-360.000001,0", "angle"),
+    ("a,0,,0", "angle"),
+    ("a,0,0,nan", "force"),
+    ("a,0,0,-100000001", "force"),
+  ] {
+    expect complaint("{header}{row}\n")
+      == "line 2: the {column} must be a number in range, with at most 6 decimal places"
+  }
+}
+
+test "a name has to fit in a reply as one word" {
+  name = each("", "run 7", "\"a\nb\"", "é", "a".repeat(33))
+  expect complaint("{header}{name},0,0,0\n")
+    == "line 2: a test's name must be 1 to 32 ASCII characters, with no spaces"
+}
+
+test "an ambiguous or incomplete table is refused" {
+  expect complaint("{header}a,1,2,3\na,4,5,6\n") == "line 3: there's already a test named a"
+  expect complaint("{header}a,1,2,3\nb,1.0,2,4\n")
+    == "line 3: test b has the same load and angle as test a"
+  expect complaint("test,load,force\na,1,2\n") == "there's no column named angle"
+  expect parse("{header}a,1,2\n") fails csv.ParseError { line: 2, kind: :wrong_cell_count }
+}

@@ -1,0 +1,11 @@
+// The plane of load and angle. Every quantity is a whole number of millionths of the user's own
+// unit, so that whether a point is inside a triangle never depends on rounding.
+
+pub const places = 6
+pub const unit = 1_000_000
+
+// These ranges are far beyond any tire's, and keep an area times a force within an i128.
+pub type Load = Int where -100_000_000 * unit <= it <= 100_000_000 * unit
+pub type Angle = Int where -360 * unit <= it <= 360 * unit
+
+pub data Point { load: Load, angle: Angle }

@@ -1,0 +1,60 @@
+// The datagrams, which are lines of text. README.md describes them.
+import decimal
+import ./envelope { Answer, Envelope }
+import ./plane { Angle, Load, Point, places }
+
+// The most that one UDP datagram can carry.
+pub const max_datagram_size = 65_507
+
+// This many of the longest answers still fit in one datagram.
+const max_questions = 256
+const max_tag_size = 64
+
+// A question that can't be read is none, and keeps its place.
+data Request { tag: Text, questions: List<Point?> }
+
+// Returns none for a datagram that isn't a request. Those get no reply, since two servers that
+// answered each other's errors would never stop.
+pub fn reply_to(envelope: Envelope, datagram: [u8]) -> Text? {
+  request = try parse_request(datagram)
+  if request.questions.size > max_questions {
+    return "error {request.tag} more than {max_questions} questions\n"
+  }
+
+  lines = request.questions.map(question => answer_line(envelope, question))
+  "answers {request.tag}\n{lines.join("")}"
+}
+
+fn parse_request(datagram: [u8]) -> Request? {
+  // Invalid UTF-8 spoils only the line that it's in.
+  text = datagram.utf8_lossy()
+  lines = text.lines()
+  ["ask", tag] = (try lines.first()).words().list()[..] else return none
+  if tag.size > max_tag_size or not tag.bytes.all(byte => byte is '!'..='~') { return none }
+  Request { tag, questions: lines[1..].map(parse_question) }
+}
+
+// Extra decimal places are refused, since rounding could move a point into the tested region.
+fn parse_question(line: Str) -> Point? {
+  [load, angle] = line.words().list()[..] else return none
+  Point {
+    load: try Load.of(try decimal.read(load, places)),
+    angle: try Angle.of(try decimal.read(angle, places)),
+  }
+}
+
+fn answer_line(envelope: Envelope, question: Point?) -> Text {
+  point = question else return "invalid\n"
+  "{describe(envelope.answer(point))}\n"
+}
+
+fn describe(answer: Answer) -> Text {
+  match answer {
+    :measured(test) => "measured {quantity(test.force)} {test.name}"
+    :outside => "outside"
+  }
+}
+
+pub fn quantity(millionths: Int) -> Text {
+  decimal.text(millionths, places).without_trailing_zeros()
+}

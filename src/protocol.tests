@@ -1,0 +1,41 @@
+import ./measurements
+
+const table_text = """
+  test,load,angle,force
+  a,10,0,0
+  b,20,0,-0.5
+  c,10,4,100.000001
+  """
+
+fn ask(datagram: [u8]) -> Text? { reply_to(Envelope(measurements.parse(table_text)), datagram) }
+
+test "answers come in the order of their questions, under the request's tag" {
+  expect ask("ask 7\n10 4\n99 0\n2e1 -0.0\n")
+    == "answers 7\nmeasured 100.000001 c\noutside\nmeasured -0.5 b\n"
+}
+
+test "a question that can't be read keeps its place" {
+  bad = each("", "10", "10 0 0", "ten 0", "nan 0", "10 inf", "9.9999999 0", "1e9 0", "10 361")
+  expect ask("ask 7\n{bad}\n99 0\n") == "answers 7\ninvalid\noutside\n"
+}
+
+test "invalid UTF-8 spoils only its own line" {
+  expect ask(concat(["ask 7\n", [0xff], "\n99 0"])) == "answers 7\ninvalid\noutside\n"
+}
+
+test "spacing and line endings are free" {
+  expect ask("ask  x\r\n 99\t0 \r\n99 0") == "answers x\noutside\noutside\n"
+  expect ask("ask ping") == "answers ping\n"
+}
+
+test "a batch is answered whole or not at all" {
+  expect ask("ask 7\n{"x\n".repeat(256)}") == "answers 7\n{"invalid\n".repeat(256)}"
+  expect ask("ask 7\n{"x\n".repeat(257)}") == "error 7 more than 256 questions\n"
+}
+
+test "anything but a request is ignored" {
+  expect ask("ask {"t".repeat(64)}\n") is not none
+  datagram =
+    each("", "ask", "ask a b", "ask é", "ask {"t".repeat(65)}", "answers 7\n", "error 7 no")
+  expect ask(datagram) is none
+}
