@@ -9,3 +9,9 @@ pub type Load = Int where -100_000_000 * unit <= it <= 100_000_000 * unit
 pub type Angle = Int where -360 * unit <= it <= 360 * unit
 
 pub data Point { load: Load, angle: Angle }
+
+// Twice the signed area of a triangle: positive if a, b and c go counterclockwise, and 0 if they're
+// on one line.
+pub fn signed_area(a: Point, b: Point, c: Point) -> i128 {
+  i128(b.load - a.load) * (c.angle - a.angle) - i128(b.angle - a.angle) * (c.load - a.load)
+}

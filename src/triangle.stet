@@ -1,0 +1,76 @@
+// Three tests, and the flat surface of force between them.
+import ./measurements { Force, Test }
+import ./plane { Point, signed_area }
+
+// The tests go counterclockwise, and aren't on one line.
+pub data Triangle { a: Test, b: Test, c: Test } where signed_area(a.point, b.point, c.point) > 0
+
+// How fast the force changes with each of the two, while the other is held still.
+pub data Slopes { per_load: F64, per_angle: F64 }
+
+// Each test's share in a point, which is the area that the point makes with the other two.
+pub data Weights { a: i128, b: i128, c: i128 }
+
+pub fn Triangle.weights(self, point: Point) -> Weights {
+  Weights {
+    a: signed_area(point, @b.point, @c.point),
+    b: signed_area(@a.point, point, @c.point),
+    c: signed_area(@a.point, @b.point, point),
+  }
+}
+
+// A triangle holds its sides and corners too.
+pub fn Triangle.holds(self, point: Point) -> Bool {
+  weights = @weights(point)
+  weights.a >= 0 and weights.b >= 0 and weights.c >= 0
+}
+
+pub spec fn Triangle.is_within_forces(self, force: Int) -> Bool {
+  min(@a.force, min(@b.force, @c.force)) <= force <= max(@a.force, max(@b.force, @c.force))
+}
+
+// The weighted average of the three forces, to the nearest millionth.
+pub fn Triangle.blend(self, point: Point) -> Force {
+  proved require @holds(point)
+  claim @is_within_forces(result)
+
+  weights = @weights(point)
+  total = weights.a * @a.force + weights.b * @b.force + weights.c * @c.force
+  average = total.div_round(weights.a + weights.b + weights.c, :half_even)
+    else panic("the weights add up to the triangle's area")
+  proof average_is_between(weights, @a.force, @b.force, @c.force, average)
+  Force(average)
+}
+
+// A whole number that's within a half of a weighted average is in the range of what was averaged.
+proof fn average_is_between(weights: Weights, a: Int, b: Int, c: Int, average: Int) {
+  spec whole = weights.a + weights.b + weights.c
+
+  require weights.a >= 0, weights.b >= 0, weights.c >= 0, whole > 0
+  require -whole <= 2 * (average * whole - (weights.a * a + weights.b * b + weights.c * c)) <= whole
+
+  claim min(a, min(b, c)) <= average <= max(a, max(b, c))
+
+  if average < min(a, min(b, c)) {
+    mul_monotonic(average + 1, a, weights.a)
+    mul_monotonic(average + 1, b, weights.b)
+    mul_monotonic(average + 1, c, weights.c)
+  } else if average > max(a, max(b, c)) {
+    mul_monotonic(a, average - 1, weights.a)
+    mul_monotonic(b, average - 1, weights.b)
+    mul_monotonic(c, average - 1, weights.c)
+  }
+}
+
+pub fn Triangle.slopes(self) -> Slopes {
+  a = @a.point
+  b = @b.point
+  c = @c.point
+  rise_to_b = i128(@b.force - @a.force)
+  rise_to_c = i128(@c.force - @a.force)
+  area = F64(signed_area(a, b, c))
+  Slopes {
+    per_load: F64(rise_to_b * (c.angle - a.angle) - rise_to_c * (b.angle - a.angle)) / area,
+    per_angle: F64(rise_to_c * (b.load - a.load) - rise_to_b * (c.load - a.load)) / area,
+  }
+}
