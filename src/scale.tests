@@ -1,0 +1,26 @@
+import ./plane { unit }
+import ./samples { at }
+
+test "a scale needs two loads and two angles" {
+  expect Scale.of_points([at(5, 1), at(-5, 2), at(0, 4)]) == Scale { load: 10, angle: 3 }
+  expect Scale.of_points([at(5, 1), at(5, 2)]) is none
+  expect Scale.of_points([at(4, 1), at(5, 1)]) is none
+  expect Scale.of_points([]) is none
+}
+
+test "a circle is round only after each axis is scaled" {
+  scale = Scale { load: 1000, angle: 10 }
+  (a, b, c) = (at(500, 0), at(0, 5), at(-500, 0))
+  expect scale.is_in_circle(a, b, c, at(299, -4))
+  expect not scale.is_in_circle(a, b, c, at(300, -4))
+  expect not scale.is_in_circle(a, b, c, at(0, -6))
+}
+
+test "one millionth decides, even where floats can't tell" {
+  (load, angle) = (99_999_999 * unit, 359 * unit)
+  scale = Scale { load: 2 * load, angle: 2 * angle }
+  (a, b, c) = (at(-load, angle), at(-load, -angle), at(load, -angle))
+  expect scale.is_in_circle(a, b, c, at(load - 1, angle))
+  expect not scale.is_in_circle(a, b, c, at(load, angle))
+  expect not scale.is_in_circle(a, b, c, at(load + 1, angle))
+}
