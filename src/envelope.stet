@@ -1,13 +1,36 @@
 // The tested region, and what the data says about any one point.
-import ./measurements { Test }
+import ./delaunay
+import ./measurements { Force, Test }
 import ./plane { Point }
+import ./scale { Scale }
+import ./triangle { Triangle }
 
-pub type Answer = measured(Test) | outside
+// The triangle gives an answer its slopes.
+pub type Answer =
+  | measured(test: Test, triangle: Triangle?)
+  | blended(force: Force, triangle: Triangle)
+  | outside
 
-pub type Envelope { pub readonly tests: Map<Point, Test> }
+pub type Envelope { pub readonly tests: Map<Point, Test>, pub readonly triangles: List<Triangle> }
 
-pub fn Envelope.new(take tests: Map<Point, Test>) -> Envelope { Envelope { tests } }
+pub data NoTriangles {}
+
+pub NoTriangles is Shown {
+  fn text(self) -> LogLine { "there must be at least three tests that aren't on one line" }
+}
+
+pub fn Envelope.new(take tests: Map<Point, Test>) -> Envelope {
+  points = tests.keys()
+  scale = Scale.of_points(points) else fail NoTriangles {}
+  triangles = delaunay.triangulate(Set.of(points), scale)
+    .map(((a, b, c)) => { Triangle { a: tests[a], b: tests[b], c: tests[c] } })
+  if triangles.is_empty() { fail NoTriangles {} }
+  Envelope { tests, triangles }
+}
 
 pub fn Envelope.answer(self, point: Point) -> Answer {
-  if @tests.get(point) is some(test) { :measured(test) } else { :outside }
+  around = @triangles.first_where(triangle => triangle.holds(point))
+  if @tests.get(point) is some(test) { return :measured(test, around) }
+  triangle = around else return :outside
+  :blended(triangle.blend(point), triangle)
 }

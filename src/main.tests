@@ -28,7 +28,8 @@ fn send(client: Str, datagram: Str) -> Text {
 test "a request is answered, and a stray datagram isn't" {
   with_server(() => {
     expect send("stranger", "hello\n") == ""
-    expect send("simulator", "ask 1\n20 0\n30 0\n") == "answers 1\nmeasured 50 b\noutside\n"
+    expect send("simulator", "ask 1\n20 0\n30 0\n")
+      == "answers 1\nmeasured 50 5 25 b a c\noutside\n"
   })
 }
 

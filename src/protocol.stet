@@ -1,7 +1,9 @@
 // The datagrams, which are lines of text. README.md describes them.
 import decimal
+import printf
 import ./envelope { Answer, Envelope }
 import ./plane { Angle, Load, Point, places }
+import ./triangle { Triangle }
 
 // The most that one UDP datagram can carry.
 pub const max_datagram_size = 65_507
@@ -50,9 +52,25 @@ fn answer_line(envelope: Envelope, question: Point?) -> Text {
 
 fn describe(answer: Answer) -> Text {
   match answer {
-    :measured(test) => "measured {quantity(test.force)} {test.name}"
+    :measured(test, none) => "measured {quantity(test.force)} - - {test.name}"
+    :measured(test, some(triangle)) => {
+      others = names(triangle).filter(name => name != test.name).join(" ")
+      "measured {quantity(test.force)} {slopes(triangle)} {test.name} {others}"
+    }
+    :blended(force, triangle) =>
+      "blended {quantity(force)} {slopes(triangle)} {names(triangle).join(" ")}"
     :outside => "outside"
   }
+}
+
+fn names(triangle: Triangle) -> List<Text> {
+  [triangle.a, triangle.b, triangle.c].map(test => Text(test.name)).sorted()
+}
+
+// A slope may be very large or very small, so it has nine significant digits and not fixed places.
+fn slopes(triangle: Triangle) -> Text {
+  both = triangle.slopes()
+  "{printf.format_double(both.per_load, 'g', 9)} {printf.format_double(both.per_angle, 'g', 9)}"
 }
 
 pub fn quantity(millionths: Int) -> Text {

@@ -4,14 +4,18 @@ const table_text = """
   test,load,angle,force
   a,10,0,0
   b,20,0,-0.5
-  c,10,4,100.000001
+  c,10,4,100.000004
   """
 
 fn ask(datagram: [u8]) -> Text? { reply_to(Envelope(measurements.parse(table_text)), datagram) }
 
 test "answers come in the order of their questions, under the request's tag" {
   expect ask("ask 7\n10 4\n99 0\n2e1 -0.0\n")
-    == "answers 7\nmeasured 100.000001 c\noutside\nmeasured -0.5 b\n"
+    == "answers 7\nmeasured 100.000004 -0.05 25.000001 c a b\noutside\nmeasured -0.5 -0.05 25.000001 b a c\n"
+}
+
+test "a blend has its force, its slopes and the tests that it used" {
+  expect ask("ask 7\n12 1\n") == "answers 7\nblended 24.900001 -0.05 25.000001 a b c\n"
 }
 
 test "a question that can't be read keeps its place" {
