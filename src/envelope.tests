@@ -1,6 +1,8 @@
 import ./samples { Small, at, test_at }
 
-fn envelope_of(tests: [Test]) -> Envelope { Envelope(Map.of(tests, test => (test.point, test))) }
+fn envelope_of(tests: [Test], overrides: Overrides = Overrides {}) -> Envelope {
+  Envelope(Map.of(tests, test => (test.point, test)), overrides)
+}
 
 // Tests at each of these loads and angles, whose force is far from linear.
 fn grid(loads: [Int], angles: [Int]) -> List<Test> {
@@ -35,6 +37,38 @@ test "a measured point takes its slopes from a triangle that it's a corner of" (
   for test in tests {
     :measured(found, triangle) = envelope.answer(test.point) else panic("it was measured")
     expect found == test
-    if triangle is some(around) { expect [around.a, around.b, around.c].has(test) }
+    if triangle is some(around) { expect around.tests().has(test) }
   }
+}
+
+test "a stretch that's over three times the usual one is a gap, but its edges aren't" {
+  expect envelope_of(grid([0, 10, 20, 50], [0, 4])).gap_count == 0
+
+  by_load = envelope_of(grid([0, 10, 20, 51], [0, 4]))
+  expect by_load.limits == Limits { load: 30, angle: 12 } and by_load.gap_count == 2
+  expect by_load.answer(at(20, 2)) is :blended(_, _)
+  expect by_load.answer(at(21, 2)) is :outside
+
+  by_angle = envelope_of(grid([0, 10], [0, 2, 9, 11]))
+  expect by_angle.answer(at(5, 3)) is :outside
+  expect by_angle.answer(at(5, 9)) is :blended(_, _)
+}
+
+test "when half of the triangles are long, the short ones are the usual ones" {
+  expect envelope_of(grid([0, 10, 100], [0, 4])).gap_count == 2
+}
+
+test "the operator's limit replaces the default, for its own axis" {
+  tests = grid([0, 10, 20, 51], [0, 4])
+  expect envelope_of(tests, Overrides { load: 31 }).gap_count == 0
+  expect envelope_of(tests, Overrides { load: 30 }).gap_count == 2
+  expect envelope_of(tests, Overrides { angle: 4 }).limits == Limits { load: 30, angle: 4 }
+  expect envelope_of(tests, Overrides { angle: 3 }).gap_count == 6
+}
+
+test "a test with only gaps around it is still returned, with no slopes" {
+  stray = test_at(500, 2, 77)
+  envelope = envelope_of(grid([0, 10, 20], [0, 4]) + [stray])
+  expect envelope.answer(stray.point) == :measured(stray, none)
+  expect envelope.answer(at(499, 2)) is :outside
 }

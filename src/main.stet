@@ -1,4 +1,4 @@
-// envelope --tests FILE --port PORT
+// envelope --tests FILE --port PORT [--max-load-span LOAD] [--max-angle-span ANGLE]
 //
 // Answers a landing gear simulator's questions about tire forces, over UDP. It listens only on this
 // machine: replies are larger than requests, so on an open network a forged sender's address could
@@ -9,15 +9,21 @@ import net
 import serving
 import tasks
 import ./envelope { Envelope }
+import ./gaps { Overrides }
 import ./measurements
-import ./protocol
+import ./plane { Quantity }
+import ./protocol { quantity }
 
 const host: Host = "127.0.0.1"
 
+type Span = Quantity where it > 0
+
 // Interpolates between tire tests, and refuses to go beyond them.
 data Options is cli.Cli {
-  tests: cli.File,  // a CSV file with the columns test, load, angle and force
-  port: net.Port,   // the UDP port to listen at, on 127.0.0.1
+  tests: cli.File,        // a CSV file with the columns test, load, angle and force
+  port: net.Port,         // the UDP port to listen at, on 127.0.0.1
+  max_load_span: Span?,   // a triangle whose loads differ by more than this is a gap
+  max_angle_span: Span?,  // a triangle whose angles differ by more than this is a gap
 }
 
 data Datagram { sender: net.Peer, bytes: List<u8> }
@@ -49,7 +55,19 @@ fn serve(socket: net.Socket, envelope: Envelope) -> Bool {
 }
 
 fn load_envelope(options: Options) -> Envelope {
-  Envelope(measurements.parse(io.read_text(options.tests.path())))
+  tests = measurements.parse(io.read_text(options.tests.path()))
+  overrides = Overrides { load: options.max_load_span?.units, angle: options.max_angle_span?.units }
+  Envelope(tests, overrides)
+}
+
+// Shows the limits, since the default ones depend on the data.
+fn log_summary(envelope: Envelope) {
+  Log.line(
+    "tests: {envelope.tests.size}, triangles: {envelope.triangles.size}, gaps: {envelope.gap_count}"
+  )
+  load = quantity(envelope.limits.load)
+  angle = quantity(envelope.limits.angle)
+  Log.line("a gap spans more than {load} in load or {angle} in angle")
 }
 
 // The exit code is 2 if the server can't start, and 1 if its socket fails later.
@@ -58,7 +76,8 @@ fn main() -> u8 {
   envelope = load_envelope(options) catch e { return io.report(2, "envelope: {e}") }
   _serving = serving.begin()
   socket = net.listen_udp(host, options.port) catch e { return io.report(2, "envelope: {e}") }
-  Console.line("listening on 127.0.0.1:{options.port} with {envelope.tests.size} tests")
+  log_summary(envelope)
+  Console.line("listening on 127.0.0.1:{options.port}")
 
   was_told_to_stop =
     tasks.cancel_when(() => serve(socket, envelope), () => { _ = Signal.wait_for_term() })

@@ -1,5 +1,5 @@
 // These tests run the real main on a simulated network and clock.
-import server/scenarios { checkpoint, send_sigterm, udp_connect_to, write_bytes }
+import server/scenarios { checkpoint, run_command, send_sigterm, udp_connect_to, write_bytes }
 
 with scenarios
 
@@ -10,10 +10,10 @@ const table_text = """
   c,10,4,100
   """
 
-fn with_server(scenario: fn()) {
+fn with_server(flags: [Str] = [], scenario: fn()) {
   scenarios.run(
     main,
-    settings: ["--tests", "tires.csv", "--port", "8090"],
+    settings: ["--tests", "tires.csv", "--port", "8090"] + flags,
     files: [("tires.csv", table_text)],
     scenario,
   )
@@ -31,6 +31,41 @@ test "a request is answered, and a stray datagram isn't" {
     expect send("simulator", "ask 1\n20 0\n30 0\n")
       == "answers 1\nmeasured 50 5 25 b a c\noutside\n"
   })
+}
+
+test "a flag decides what counts as a gap" {
+  (flag, span, reply) = each(
+    ("--max-load-span", "10", "blended 35 5 25 a b c"),
+    ("--max-load-span", "9.999999", "outside"),
+    ("--max-angle-span", "4", "blended 35 5 25 a b c"),
+    ("--max-angle-span", "3.999999", "outside"),
+  )
+  with_server([flag, span], () => {
+    expect send("simulator", "ask 1\n12 1\n") == "answers 1\n{reply}\n"
+  })
+}
+
+test "the server doesn't start with a bad table or a bad limit" {
+  (arguments, complaint) = each(
+    ("--tests missing.csv", "missing.csv"),
+    ("--tests repeats.csv", "line 5: test d has the same load and angle as test a"),
+    ("--tests sweep.csv", "there must be at least three tests that aren't on one line"),
+    ("--tests tires.csv --max-load-span 0", "--max-load-span"),
+  )
+  scenarios.run(
+    main,
+    autostart: false,
+    files: [
+      ("tires.csv", table_text),
+      ("repeats.csv", "{table_text}\nd,10,0,1"),
+      ("sweep.csv", "test,load,angle,force\na,1,0,0\nb,1,1,0\nc,1,2,0"),
+    ],
+    () => {
+      outcome = run_command("--port 8090 {arguments}")
+      expect outcome.exit_code == 2 and outcome.stdout == ""
+      expect outcome.stderr.contains(complaint)
+    },
+  )
 }
 
 test "clients that ask at once each get their own answers" {

@@ -1,7 +1,9 @@
 // The plane of load and angle. Every quantity is a whole number of millionths of the user's own
 // unit, so that whether a point is inside a triangle never depends on rounding.
 
-pub const places = 6
+pub type Quantity = Decimal(6)
+
+pub const places = Quantity.places
 pub const unit = 1_000_000
 
 // These ranges are far beyond any tire's, and keep an area times a force within an i128.
@@ -14,4 +16,16 @@ pub data Point { load: Load, angle: Angle }
 // on one line.
 pub fn signed_area(a: Point, b: Point, c: Point) -> i128 {
   i128(b.load - a.load) * (c.angle - a.angle) - i128(b.angle - a.angle) * (c.load - a.load)
+}
+
+// A rectangle, including its edges.
+pub data Bounds { low: Point, high: Point }
+
+pub fn Bounds.of_point(point: Point) -> Bounds { Bounds { low: point, high: point } }
+
+pub fn Bounds.including(self, point: Point) -> Bounds {
+  Bounds {
+    low: Point { load: min(@low.load, point.load), angle: min(@low.angle, point.angle) },
+    high: Point { load: max(@high.load, point.load), angle: max(@high.angle, point.angle) },
+  }
 }

@@ -64,7 +64,7 @@ fn describe(answer: Answer) -> Text {
 }
 
 fn names(triangle: Triangle) -> List<Text> {
-  [triangle.a, triangle.b, triangle.c].map(test => Text(test.name)).sorted()
+  triangle.tests().map(test => Text(test.name)).sorted()
 }
 
 // A slope may be very large or very small, so it has nine significant digits and not fixed places.

@@ -1,3 +1,4 @@
+import ./gaps { Overrides }
 import ./measurements
 
 const table_text = """
@@ -42,4 +43,9 @@ test "anything but a request is ignored" {
   datagram =
     each("", "ask", "ask a b", "ask é", "ask {"t".repeat(65)}", "answers 7\n", "error 7 no")
   expect ask(datagram) is none
+}
+
+test "a test with only gaps around it has dashes for slopes" {
+  envelope = Envelope(measurements.parse(table_text), Overrides { load: 1 })
+  expect reply_to(envelope, "ask 7\n20 0\n") == "answers 7\nmeasured -0.5 - - b\n"
 }

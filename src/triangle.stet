@@ -1,6 +1,6 @@
 // Three tests, and the flat surface of force between them.
 import ./measurements { Force, Test }
-import ./plane { Point, signed_area }
+import ./plane { Bounds, Point, signed_area }
 
 // The tests go counterclockwise, and aren't on one line.
 pub data Triangle { a: Test, b: Test, c: Test } where signed_area(a.point, b.point, c.point) > 0
@@ -10,6 +10,12 @@ pub data Slopes { per_load: F64, per_angle: F64 }
 
 // Each test's share in a point, which is the area that the point makes with the other two.
 pub data Weights { a: i128, b: i128, c: i128 }
+
+pub fn Triangle.tests(self) -> [Test; 3] { [@a, @b, @c] }
+
+pub fn Triangle.bounds(self) -> Bounds {
+  Bounds.of_point(@a.point).including(@b.point).including(@c.point)
+}
 
 pub fn Triangle.weights(self, point: Point) -> Weights {
   Weights {
