@@ -10,13 +10,14 @@ import ./triangle { Triangle }
 pub type Answer =
   | measured(test: Test, triangle: Triangle?)
   | blended(force: Force, triangle: Triangle)
-  | outside
+  | outside(nearest: Point)
 
 pub type Envelope {
   pub readonly tests: Map<Point, Test>,
   pub readonly triangles: List<Triangle>,  // without the gaps
   pub readonly gap_count: Size,
   pub readonly limits: Limits,
+  scale: Scale,
 }
 
 pub data NoTriangles {}
@@ -34,12 +35,22 @@ pub fn Envelope.new(take tests: Map<Point, Test>, overrides: Overrides = Overrid
 
   limits = Limits.choose(triangles, overrides)
   kept = triangles.filter(triangle => limits.allow(triangle))
-  Envelope { tests, triangles: kept, gap_count: triangles.size - kept.size, limits }
+  Envelope { tests, triangles: kept, gap_count: triangles.size - kept.size, limits, scale }
 }
 
 pub fn Envelope.answer(self, point: Point) -> Answer {
   around = @triangles.first_where(triangle => triangle.holds(point))
   if @tests.get(point) is some(test) { return :measured(test, around) }
-  triangle = around else return :outside
+  triangle = around else return :outside(@nearest(point))
   :blended(triangle.blend(point), triangle)
+}
+
+fn Envelope.nearest(self, target: Point) -> Point {
+  candidates = @tests.keys() + @triangles.map(triangle => triangle.nearest(target, @scale))
+  var best = candidates[0]
+  for candidate in candidates {
+    if @scale.is_nearer(target, candidate, best) { best = candidate }
+  }
+
+  best
 }

@@ -1,3 +1,4 @@
+import ./plane { unit }
 import ./samples { Small, at, test_at }
 
 fn envelope_of(tests: [Test], overrides: Overrides = Overrides {}) -> Envelope {
@@ -23,7 +24,10 @@ test "a full grid answers up to its edges, and not a millionth beyond" {
       match envelope.answer(at(load, angle)) {
         :measured(test, _) => expect test == test_at(load, angle, load * angle * angle)
         :blended(_, _) => expect is_inside and (load % 10 != 0 or angle % 4 != 0)
-        :outside => expect not is_inside
+        :outside(nearest) => {
+          expect not is_inside
+          expect nearest == at(load.clamp(10, 30), angle.clamp(0, 8))
+        }
       }
     }
   }
@@ -47,10 +51,11 @@ test "a stretch that's over three times the usual one is a gap, but its edges ar
   by_load = envelope_of(grid([0, 10, 20, 51], [0, 4]))
   expect by_load.limits == Limits { load: 30, angle: 12 } and by_load.gap_count == 2
   expect by_load.answer(at(20, 2)) is :blended(_, _)
-  expect by_load.answer(at(21, 2)) is :outside
+  expect by_load.answer(at(21, 2)) == :outside(at(20, 2))
+  expect by_load.answer(at(50, 3)) == :outside(at(51, 4))
 
   by_angle = envelope_of(grid([0, 10], [0, 2, 9, 11]))
-  expect by_angle.answer(at(5, 3)) is :outside
+  expect by_angle.answer(at(5, 3)) == :outside(at(5, 2))
   expect by_angle.answer(at(5, 9)) is :blended(_, _)
 }
 
@@ -70,5 +75,28 @@ test "a test with only gaps around it is still returned, with no slopes" {
   stray = test_at(500, 2, 77)
   envelope = envelope_of(grid([0, 10, 20], [0, 4]) + [stray])
   expect envelope.answer(stray.point) == :measured(stray, none)
-  expect envelope.answer(at(499, 2)) is :outside
+  expect envelope.answer(at(499, 2)) == :outside(stray.point)
+}
+
+test "nearness weighs each axis by its tested range" {
+  envelope = envelope_of([test_at(0, 0), test_at(100_000, 0), test_at(0, 10)])
+  expect envelope.answer(at(100_000, 10)) == :outside(at(50_000, 5))
+}
+
+test "the nearest point is right even from very far away" {
+  envelope = envelope_of(grid([10, 20, 30], [0, 4, 8]))
+  angle = each(0..=8)
+  expect envelope.answer(at(100_000_000 * unit, angle)) == :outside(at(30, angle))
+  expect envelope.answer(at(11 + angle, -360 * unit)) == :outside(at(11 + angle, 0))
+}
+
+test "the server answers at the nearest point, even where rounding is coarse" (
+  pairs: List<(Small, Small)>,
+  load: Small,
+  angle: Small,
+) {
+  envelope = envelope_of(pairs.map(((x, y)) => test_at(3 * x, 2 * y))) catch _ { return }
+  if envelope.answer(at(4 * load, 3 * angle)) is :outside(nearest) {
+    expect envelope.answer(nearest) is not :outside(_)
+  }
 }

@@ -29,16 +29,16 @@ test "a request is answered, and a stray datagram isn't" {
   with_server(() => {
     expect send("stranger", "hello\n") == ""
     expect send("simulator", "ask 1\n20 0\n30 0\n")
-      == "answers 1\nmeasured 50 5 25 b a c\noutside\n"
+      == "answers 1\nmeasured 50 5 25 b a c\noutside 20 0\n"
   })
 }
 
 test "a flag decides what counts as a gap" {
   (flag, span, reply) = each(
     ("--max-load-span", "10", "blended 35 5 25 a b c"),
-    ("--max-load-span", "9.999999", "outside"),
+    ("--max-load-span", "9.999999", "outside 10 0"),
     ("--max-angle-span", "4", "blended 35 5 25 a b c"),
-    ("--max-angle-span", "3.999999", "outside"),
+    ("--max-angle-span", "3.999999", "outside 10 0"),
   )
   with_server([flag, span], () => {
     expect send("simulator", "ask 1\n12 1\n") == "answers 1\n{reply}\n"

@@ -59,7 +59,7 @@ fn describe(answer: Answer) -> Text {
     }
     :blended(force, triangle) =>
       "blended {quantity(force)} {slopes(triangle)} {names(triangle).join(" ")}"
-    :outside => "outside"
+    :outside(nearest) => "outside {quantity(nearest.load)} {quantity(nearest.angle)}"
   }
 }
 

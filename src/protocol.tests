@@ -12,7 +12,7 @@ fn ask(datagram: [u8]) -> Text? { reply_to(Envelope(measurements.parse(table_tex
 
 test "answers come in the order of their questions, under the request's tag" {
   expect ask("ask 7\n10 4\n99 0\n2e1 -0.0\n")
-    == "answers 7\nmeasured 100.000004 -0.05 25.000001 c a b\noutside\nmeasured -0.5 -0.05 25.000001 b a c\n"
+    == "answers 7\nmeasured 100.000004 -0.05 25.000001 c a b\noutside 20 0\nmeasured -0.5 -0.05 25.000001 b a c\n"
 }
 
 test "a blend has its force, its slopes and the tests that it used" {
@@ -21,15 +21,15 @@ test "a blend has its force, its slopes and the tests that it used" {
 
 test "a question that can't be read keeps its place" {
   bad = each("", "10", "10 0 0", "ten 0", "nan 0", "10 inf", "9.9999999 0", "1e9 0", "10 361")
-  expect ask("ask 7\n{bad}\n99 0\n") == "answers 7\ninvalid\noutside\n"
+  expect ask("ask 7\n{bad}\n99 0\n") == "answers 7\ninvalid\noutside 20 0\n"
 }
 
 test "invalid UTF-8 spoils only its own line" {
-  expect ask(concat(["ask 7\n", [0xff], "\n99 0"])) == "answers 7\ninvalid\noutside\n"
+  expect ask(concat(["ask 7\n", [0xff], "\n99 0"])) == "answers 7\ninvalid\noutside 20 0\n"
 }
 
 test "spacing and line endings are free" {
-  expect ask("ask  x\r\n 99\t0 \r\n99 0") == "answers x\noutside\noutside\n"
+  expect ask("ask  x\r\n 99\t0 \r\n99 0") == "answers x\noutside 20 0\noutside 20 0\n"
   expect ask("ask ping") == "answers ping\n"
 }
 

@@ -1,7 +1,7 @@
 // A load and an angle have no common unit, so a distance measures each as a share of its tested
 // range. The triangles are then the same in newtons and degrees as in pounds and radians.
 import big { Integer }
-import ./plane { Point, signed_area }
+import ./plane { Angle, Load, Point, signed_area }
 
 // The width of each range.
 pub data Scale { load: Int, angle: Int } where load > 0, angle > 0
@@ -45,6 +45,42 @@ pub fn Scale.is_in_circle(self, a: Point, b: Point, c: Point, point: Point) -> B
   }
 
   exact.sign() > 0
+}
+
+// Whether `a` is the nearer of the two to `target`. The difference of squares is factored, so that
+// it keeps its precision when the target is far from both.
+pub fn Scale.is_nearer(self, target: Point, a: Point, than: Point) -> Bool {
+  across = F64(a.load - than.load) * F64(a.load + than.load - 2 * target.load)
+  up = F64(a.angle - than.angle) * F64(a.angle + than.angle - 2 * target.angle)
+  across / F64(@load).powi(2) + up / F64(@angle).powi(2) < 0.0
+}
+
+// The nearest place to `target` on a segment usually falls between millionths. This returns the
+// four points around it, or nothing if that place is one of the segment's ends.
+pub fn Scale.around_nearest(self, target: Point, from: Point, to: Point) -> [Point; 4]? {
+  across = F64(to.load - from.load) / F64(@load)
+  up = F64(to.angle - from.angle) / F64(@angle)
+  along = across * F64(target.load - from.load) / F64(@load)
+    + up * F64(target.angle - from.angle) / F64(@angle)
+  share = along / (across * across + up * up)
+  if not (0.0 < share < 1.0) { return none }
+
+  (low_load, high_load) = bracket(from.load, to.load, share)
+  (low_angle, high_angle) = bracket(from.angle, to.angle, share)
+  [
+    Point { load: Load(low_load), angle: Angle(low_angle) },
+    Point { load: Load(low_load), angle: Angle(high_angle) },
+    Point { load: Load(high_load), angle: Angle(low_angle) },
+    Point { load: Load(high_load), angle: Angle(high_angle) },
+  ]
+}
+
+// The whole numbers on each side of the place that's this share of the way between two others.
+fn bracket(from: Int, to: Int, share: F64) -> (Int, Int) {
+  offset = share * F64(to - from)
+  below = offset.floor().to_int() else panic("the offset is no more than the distance")
+  above = offset.ceil().to_int() else panic("the offset is no more than the distance")
+  (from + below, from + above)
 }
 
 fn Scale.squared_distance(self, a: Point, b: Point) -> F64 {

@@ -1,6 +1,7 @@
 // Three tests, and the flat surface of force between them.
 import ./measurements { Force, Test }
 import ./plane { Bounds, Point, signed_area }
+import ./scale { Scale }
 
 // The tests go counterclockwise, and aren't on one line.
 pub data Triangle { a: Test, b: Test, c: Test } where signed_area(a.point, b.point, c.point) > 0
@@ -79,4 +80,27 @@ pub fn Triangle.slopes(self) -> Slopes {
     per_load: F64(rise_to_b * (c.angle - a.angle) - rise_to_c * (b.angle - a.angle)) / area,
     per_angle: F64(rise_to_c * (b.load - a.load) - rise_to_b * (c.load - a.load)) / area,
   }
+}
+
+// The nearest point on the triangle's outline. It's rounded inward, so that a client who asks there
+// isn't refused again. A side along which the triangle is thinner than a millionth may offer only
+// its ends.
+pub fn Triangle.nearest(self, target: Point, scale: Scale) -> Point {
+  claim @holds(result)
+
+  var best = @a.point
+  for (from, to) in [(@a.point, @b.point), (@b.point, @c.point), (@c.point, @a.point)] {
+    best = @better(target, scale, best, to)
+    for point in scale.around_nearest(target, from, to) else continue {
+      best = @better(target, scale, best, point)
+    }
+  }
+
+  best
+}
+
+fn Triangle.better(self, target: Point, scale: Scale, best: Point, candidate: Point) -> Point {
+  claim result == best or @holds(result)
+
+  if scale.is_nearer(target, candidate, best) and @holds(candidate) { candidate } else { best }
 }

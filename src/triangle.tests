@@ -43,3 +43,12 @@ test "the largest triangle and forces don't overflow" {
   expect triangle.blend(at(0, -360 * unit)) == most
   expect triangle.slopes().per_load == 0.0
 }
+
+test "the nearest point is on a side or at a corner, and is rounded inward" {
+  scale = Scale { load: 1, angle: 1 }
+  expect corner().nearest(at(3, -7), scale) == at(3, 0)
+  expect corner().nearest(at(-2, 9), scale) == at(0, 4)
+
+  // The exact place is (3.28, 2.69), and (3, 3) and (4, 3) are outside.
+  expect corner().nearest(at(5, 7), scale) == at(4, 2)
+}
