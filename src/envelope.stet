@@ -3,6 +3,7 @@ import ./delaunay
 import ./gaps { Limits, Overrides }
 import ./measurements { Force, Test }
 import ./plane { Point }
+import ./region { Piece, Region }
 import ./scale { Scale }
 import ./triangle { Triangle }
 
@@ -14,10 +15,11 @@ pub type Answer =
 
 pub type Envelope {
   pub readonly tests: Map<Point, Test>,
-  pub readonly triangles: List<Triangle>,  // without the gaps
+  pub readonly triangle_count: Size,  // without the gaps
   pub readonly gap_count: Size,
   pub readonly limits: Limits,
   scale: Scale,
+  region: Region,
 }
 
 pub data NoTriangles {}
@@ -27,7 +29,8 @@ pub NoTriangles is Shown {
 }
 
 pub fn Envelope.new(take tests: Map<Point, Test>, overrides: Overrides = Overrides {}) -> Envelope {
-  points = tests.keys()
+  // Sorted, so that the order of the file's rows changes no answer.
+  points = tests.keys().sorted_by(point => (point.load, point.angle))
   scale = Scale.of_points(points) else fail NoTriangles {}
   triangles = delaunay.triangulate(Set.of(points), scale)
     .map(((a, b, c)) => { Triangle { a: tests[a], b: tests[b], c: tests[c] } })
@@ -35,22 +38,20 @@ pub fn Envelope.new(take tests: Map<Point, Test>, overrides: Overrides = Overrid
 
   limits = Limits.choose(triangles, overrides)
   kept = triangles.filter(triangle => limits.allow(triangle))
-  Envelope { tests, triangles: kept, gap_count: triangles.size - kept.size, limits, scale }
+  pieces = kept.map(triangle => Piece.triangle(triangle)) + points.map(point => Piece.point(point))
+  Envelope {
+    tests,
+    triangle_count: kept.size,
+    gap_count: triangles.size - kept.size,
+    limits,
+    scale,
+    region: Region(pieces, scale),
+  }
 }
 
 pub fn Envelope.answer(self, point: Point) -> Answer {
-  around = @triangles.first_where(triangle => triangle.holds(point))
+  around = @region.triangle_at(point)
   if @tests.get(point) is some(test) { return :measured(test, around) }
-  triangle = around else return :outside(@nearest(point))
+  triangle = around else return :outside(@region.nearest(point, @scale))
   :blended(triangle.blend(point), triangle)
-}
-
-fn Envelope.nearest(self, target: Point) -> Point {
-  candidates = @tests.keys() + @triangles.map(triangle => triangle.nearest(target, @scale))
-  var best = candidates[0]
-  for candidate in candidates {
-    if @scale.is_nearer(target, candidate, best) { best = candidate }
-  }
-
-  best
 }

@@ -100,3 +100,13 @@ test "the server answers at the nearest point, even where rounding is coarse" (
     expect envelope.answer(nearest) is not :outside(_)
   }
 }
+
+test "the order of the tests changes no answer" (
+  pairs: List<(Small, Small)>,
+  load: Small,
+  angle: Small,
+) {
+  tests = pairs.map(((x, y)) => test_at(x, y, x * x * y))
+  forward = envelope_of(tests) catch _ { return }
+  expect forward.answer(at(load, angle)) == envelope_of(tests.reversed()).answer(at(load, angle))
+}

@@ -63,7 +63,7 @@ fn load_envelope(options: Options) -> Envelope {
 // Shows the limits, since the default ones depend on the data.
 fn log_summary(envelope: Envelope) {
   Log.line(
-    "tests: {envelope.tests.size}, triangles: {envelope.triangles.size}, gaps: {envelope.gap_count}"
+    "tests: {envelope.tests.size}, triangles: {envelope.triangle_count}, gaps: {envelope.gap_count}"
   )
   load = quantity(envelope.limits.load)
   angle = quantity(envelope.limits.angle)

@@ -29,3 +29,18 @@ pub fn Bounds.including(self, point: Point) -> Bounds {
     high: Point { load: max(@high.load, point.load), angle: max(@high.angle, point.angle) },
   }
 }
+
+pub fn Bounds.holds(self, point: Point) -> Bool {
+  @low.load <= point.load <= @high.load and @low.angle <= point.angle <= @high.angle
+}
+
+pub fn Bounds.center(self) -> Point {
+  Point { load: (@low.load + @high.load) / 2, angle: (@low.angle + @high.angle) / 2 }
+}
+
+pub fn Bounds.nearest(self, target: Point) -> Point {
+  Point {
+    load: target.load.clamp(@low.load, @high.load),
+    angle: target.angle.clamp(@low.angle, @high.angle),
+  }
+}

@@ -1,7 +1,7 @@
 // A load and an angle have no common unit, so a distance measures each as a share of its tested
 // range. The triangles are then the same in newtons and degrees as in pounds and radians.
 import big { Integer }
-import ./plane { Angle, Load, Point, signed_area }
+import ./plane { Angle, Bounds, Load, Point, signed_area }
 
 // The width of each range.
 pub data Scale { load: Int, angle: Int } where load > 0, angle > 0
@@ -53,6 +53,16 @@ pub fn Scale.is_nearer(self, target: Point, a: Point, than: Point) -> Bool {
   across = F64(a.load - than.load) * F64(a.load + than.load - 2 * target.load)
   up = F64(a.angle - than.angle) * F64(a.angle + than.angle - 2 * target.angle)
   across / F64(@load).powi(2) + up / F64(@angle).powi(2) < 0.0
+}
+
+// A tie goes to `first`.
+pub fn Scale.nearer(self, target: Point, first: Point, second: Point) -> Point {
+  if @is_nearer(target, second, first) { second } else { first }
+}
+
+pub fn Scale.is_wider_in_load(self, bounds: Bounds) -> Bool {
+  i128(bounds.high.load - bounds.low.load) * @angle
+    > i128(bounds.high.angle - bounds.low.angle) * @load
 }
 
 // The nearest place to `target` on a segment usually falls between millionths. This returns the

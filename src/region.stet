@@ -1,0 +1,103 @@
+// The part of the plane that the data supports, kept as a tree of rectangles so that a search looks
+// at only a few pieces.
+import ./plane { Bounds, Point }
+import ./scale { Scale }
+import ./triangle { Triangle }
+
+const max_leaf_size = 4
+
+// A test's own point is supported even if it has only gaps around it.
+pub type Piece = triangle(Triangle) | point(Point)
+
+type Content = leaf(List<Piece>) | halves(Region, Region)
+
+pub type Region { bounds: Bounds, content: Content }
+
+fn Piece.bounds(self) -> Bounds {
+  match self {
+    :triangle(triangle) => triangle.bounds()
+    :point(point) => Bounds.of_point(point)
+  }
+}
+
+fn Piece.nearest(self, target: Point, scale: Scale) -> Point {
+  match self {
+    :triangle(triangle) => triangle.nearest(target, scale)
+    :point(point) => point
+  }
+}
+
+pub fn Region.new(take pieces: List<Piece>, scale: Scale) -> Region {
+  require not pieces.is_empty()
+
+  bounds = bounds_of(pieces)
+  if pieces.size <= max_leaf_size { return Region { bounds, content: :leaf(pieces) } }
+
+  sort_along_wider_axis(edit pieces, scale)
+  upper = pieces.split_off(pieces.size / 2)
+  Region { bounds, content: :halves(Region(pieces, scale), Region(upper, scale)) }
+}
+
+fn bounds_of(pieces: [Piece]) -> Bounds {
+  var bounds = pieces[0].bounds()
+  for piece in pieces {
+    own = piece.bounds()
+    bounds = bounds.including(own.low).including(own.high)
+  }
+
+  bounds
+}
+
+// It's the centers that count. A row of long triangles that lie side by side should be cut between
+// them, however long they are.
+fn sort_along_wider_axis(edit pieces: List<Piece>, scale: Scale) {
+  var centers = Bounds.of_point(pieces[0].bounds().center())
+  for piece in pieces { centers = centers.including(piece.bounds().center()) }
+
+  if scale.is_wider_in_load(centers) {
+    pieces.sort_by_int(piece => piece.bounds().center().load)
+  } else {
+    pieces.sort_by_int(piece => piece.bounds().center().angle)
+  }
+}
+
+// On a side or a corner that triangles share, this returns the same one of them every time.
+pub fn Region.triangle_at(self, point: Point) -> Triangle? {
+  if not @bounds.holds(point) { return none }
+  match @content {
+    :leaf(pieces) => {
+      for piece in pieces {
+        if piece is :triangle(triangle) and triangle.holds(point) { return triangle }
+      }
+
+      none
+    }
+    :halves(lower, upper) => lower.triangle_at(point) else upper.triangle_at(point)
+  }
+}
+
+pub fn Region.nearest(self, target: Point, scale: Scale) -> Point {
+  match @content {
+    :leaf(pieces) => {
+      var best = pieces[0].nearest(target, scale)
+      for piece in pieces[1..] {
+        best = scale.nearer(target, best, piece.nearest(target, scale))
+      }
+
+      best
+    }
+    :halves(lower, upper) => {
+      if scale.is_nearer(target, upper.bounds.nearest(target), lower.bounds.nearest(target)) {
+        lower.improve(upper.nearest(target, scale), target, scale)
+      } else {
+        upper.improve(lower.nearest(target, scale), target, scale)
+      }
+    }
+  }
+}
+
+// Returns `best`, unless this region has a nearer point.
+fn Region.improve(self, best: Point, target: Point, scale: Scale) -> Point {
+  if not scale.is_nearer(target, @bounds.nearest(target), best) { return best }
+  scale.nearer(target, best, @nearest(target, scale))
+}
