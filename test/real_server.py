@@ -1,0 +1,162 @@
+#!/usr/bin/env python3
+"""Runs the built server on real sockets: against exact arithmetic, and at its largest sizes."""
+import contextlib
+import os
+import random
+import socket
+import subprocess
+import time
+from concurrent.futures import ThreadPoolExecutor
+from decimal import Decimal
+from fractions import Fraction
+from math import cos, dist, sin, tau
+
+PORT = int(os.environ["PORT"])
+UNIT = 10**6  # Every number here is in millionths.
+BATCH = 256
+
+
+def text(millionths):
+    return f"{Decimal(millionths).scaleb(-6):f}"
+
+
+def number(word):
+    return int(Decimal(word).scaleb(6))
+
+
+@contextlib.contextmanager
+def server(tests, *flags):
+    """`tests` maps each name to a load, an angle and a force."""
+    with open("tests.csv", "w") as table:
+        table.write("test,load,angle,force\n")
+        table.writelines(f"{name},{','.join(map(text, row))}\n" for name, row in tests.items())
+    command = [os.environ["PROGRAM"], "--tests", "tests.csv", "--port", str(PORT), *flags]
+    with subprocess.Popen(command, stdout=subprocess.PIPE) as process:
+        try:
+            assert process.stdout.readline().startswith(b"listening")
+            yield
+        finally:
+            process.terminate()
+    assert process.returncode == 0
+
+
+def exchange(datagram):
+    with socket.socket(socket.AF_INET, socket.SOCK_DGRAM) as client:
+        client.settimeout(30)
+        client.sendto(datagram.encode(), ("127.0.0.1", PORT))
+        return client.recv(65536).decode()
+
+
+def ask(points, tag="t"):
+    answers = []
+    for start in range(0, len(points), BATCH):
+        lines = [f"{text(load)} {text(angle)}\n" for load, angle in points[start : start + BATCH]]
+        header, *replies = exchange(f"ask {tag}\n" + "".join(lines)).splitlines()
+        assert header == f"answers {tag}" and len(replies) == len(lines)
+        answers += [reply.split() for reply in replies]
+    return answers
+
+
+def check_answer(tests, point, answer):
+    """Fits a plane to the cited tests in exact fractions, and compares the answer with it."""
+    kind, force, per_load, per_angle, *names = answer
+    if kind == "measured":
+        assert tests[names[0]] == (*point, number(force))
+        if per_load == "-":
+            return
+    (x0, y0, f0), (x1, y1, f1), (x2, y2, f2) = (tests[name] for name in names)
+    det = Fraction((x1 - x0) * (y2 - y0) - (x2 - x0) * (y1 - y0))
+    u = ((point[0] - x0) * (y2 - y0) - (x2 - x0) * (point[1] - y0)) / det
+    v = ((x1 - x0) * (point[1] - y0) - (point[0] - x0) * (y1 - y0)) / det
+    assert u >= 0 and v >= 0 and u + v <= 1
+    assert number(force) == round(f0 + u * (f1 - f0) + v * (f2 - f0))
+    by_load = ((f1 - f0) * (y2 - y0) - (f2 - f0) * (y1 - y0)) / det
+    by_angle = ((x1 - x0) * (f2 - f0) - (x2 - x0) * (f1 - f0)) / det
+    for word, exact in [(per_load, by_load), (per_angle, by_angle)]:
+        assert abs(Fraction(word) - exact) <= abs(exact) / 10**8
+
+
+def check_points(tests, points):
+    """Returns the nearest point that was offered for each one that's outside."""
+    offered = {}
+    for point, answer in zip(points, ask(points)):
+        if answer[0] == "outside":
+            offered[point] = (number(answer[1]), number(answer[2]))
+        else:
+            check_answer(tests, point, answer)
+    nearest = list(offered.values())
+    for point, answer in zip(nearest, ask(nearest)):
+        check_answer(tests, point, answer)
+    return offered
+
+
+def random_point(rng):
+    return rng.randrange(120_000 * UNIT), rng.randrange(-4 * UNIT, 24 * UNIT)
+
+
+def with_forces(points, rng):
+    return {f"T{i}": (*point, rng.randrange(-(10**11), 10**11)) for i, point in enumerate(points)}
+
+
+def test_no_answered_point_is_nearer_than_the_one_offered(rng):
+    tests = with_forces({random_point(rng) for _ in range(60)}, rng)
+    loads, angles, _ = zip(*tests.values())
+    points = [random_point(rng) for _ in range(3000)] + [row[:2] for row in tests.values()]
+    with server(tests, "--max-load-span", "25000", "--max-angle-span", "6"):
+        offered = check_points(tests, points)
+
+    def scaled(point):
+        return point[0] / (max(loads) - min(loads)), point[1] / (max(angles) - min(angles))
+
+    answered = [scaled(p) for p in points + list(offered.values()) if p not in offered]
+    assert 500 < len(offered) < 2500
+    for point, nearest in offered.items():
+        target = scaled(point)
+        assert dist(target, scaled(nearest)) <= min(dist(target, p) for p in answered) + 1e-7
+
+
+def test_large_tables(rng, size=100_000):
+    turns = [tau * i / (size // 10) for i in range(size // 10)]
+    shapes = {
+        "scattered": {random_point(rng) for _ in range(size)},
+        "grid": [(i // 250 * 250 * UNIT, i % 250 * 80_000) for i in range(size)],
+        "sweeps": [((1 + i % 4) * 25_000 * UNIT, i // 4 * 800) for i in range(size)],
+        "ring": [(int(5e10 * (1.2 + cos(t))), int(1e7 * (1 + sin(t)))) for t in turns],
+    }
+    for shape, points in shapes.items():
+        tests = with_forces(points, rng)
+        questions = [random_point(rng) for _ in range(2000)] + list(points)[:500]
+        began = time.monotonic()
+        with server(tests):
+            ready = time.monotonic()
+            ask(questions)
+            each = (time.monotonic() - ready) / len(questions)
+            check_points(tests, questions)
+        print(f"{shape}: ready in {ready - began:.1f} s, {each * 1e6:.0f} us a question")
+
+
+def test_the_largest_datagrams_and_many_clients(_rng):
+    most = 10**14 - 1
+    tests = {
+        "a" * 32: (-most, -359 * UNIT, -most + 7),
+        "b" * 32: (most, -359 * UNIT, -most),
+        "c" * 32: (0, 359 * UNIT, -most + 11),
+    }
+    with server(tests):
+        points = [(i, i) for i in range(BATCH)]
+        expected = ask(points, "t" * 64)
+        for point, answer in zip(points, expected):
+            check_answer(tests, point, answer)
+
+        assert exchange("ask t\n".ljust(65507, "\n")) == "error t more than 256 questions\n"
+        assert exchange("ask t\n".ljust(65507, "9")) == "answers t\ninvalid\n"
+        assert exchange("ask t\n0".ljust(65506) + "0").split()[2:] == expected[0]
+
+        with ThreadPoolExecutor(8) as pool:
+            replies = pool.map(lambda i: ask(points[i:], f"client-{i}"), range(200))
+            assert list(replies) == [expected[i:] for i in range(200)]
+
+
+test_no_answered_point_is_nearer_than_the_one_offered(random.Random(1))
+test_large_tables(random.Random(2))
+test_the_largest_datagrams_and_many_clients(random.Random(3))
