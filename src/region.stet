@@ -31,7 +31,9 @@ pub fn Region.new(take pieces: List<Piece>, scale: Scale) -> Region {
   require not pieces.is_empty()
 
   bounds = bounds_of(pieces)
-  if pieces.size <= max_leaf_size { return Region { bounds, content: :leaf(pieces) } }
+
+  // Without the copy, a leaf would keep all the room of the list that it was split from.
+  if pieces.size <= max_leaf_size { return Region { bounds, content: :leaf(copy pieces[..]) } }
 
   sort_along_wider_axis(edit pieces, scale)
   upper = pieces.split_off(pieces.size / 2)
