@@ -21,7 +21,7 @@ type Span = Quantity where it > 0
 // Interpolates between tire tests, and refuses to go beyond them.
 data Options is cli.Cli {
   tests: cli.File,        // a CSV file with the columns test, load, angle and force
-  port: net.Port,         // the UDP port to listen at, on 127.0.0.1
+  port: net.Port,         // the UDP port on 127.0.0.1, or 0 for any free one
   max_load_span: Span?,   // a triangle whose loads differ by more than this is a gap
   max_angle_span: Span?,  // a triangle whose angles differ by more than this is a gap
 }
@@ -77,7 +77,8 @@ fn main() -> u8 {
   _serving = serving.begin()
   socket = net.listen_udp(host, options.port) catch e { return io.report(2, "envelope: {e}") }
   log_summary(envelope)
-  Console.line("listening on 127.0.0.1:{options.port}")
+  bound_port = LocalPort.of_socket(socket) else panic("a listening socket has a port")
+  Console.line("listening on 127.0.0.1:{bound_port}")
 
   was_told_to_stop =
     tasks.cancel_when(() => serve(socket, envelope), () => { _ = Signal.wait_for_term() })

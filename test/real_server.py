@@ -33,17 +33,17 @@ def server(tests, *flags):
     command = [os.environ["PROGRAM"], "--tests", "tests.csv", "--port", str(PORT), *flags]
     with subprocess.Popen(command, stdout=subprocess.PIPE) as process:
         try:
-            assert process.stdout.readline().startswith(b"listening")
+            assert process.stdout.readline().decode() == f"listening on 127.0.0.1:{PORT}\n"
             yield
         finally:
             process.terminate()
     assert process.returncode == 0
 
 
-def exchange(datagram):
+def exchange(datagram, port=PORT):
     with socket.socket(socket.AF_INET, socket.SOCK_DGRAM) as client:
         client.settimeout(30)
-        client.sendto(datagram.encode(), ("127.0.0.1", PORT))
+        client.sendto(datagram.encode(), ("127.0.0.1", port))
         return client.recv(65536).decode()
 
 
@@ -157,6 +157,18 @@ def test_the_largest_datagrams_and_many_clients(_rng):
             assert list(replies) == [expected[i:] for i in range(200)]
 
 
+def test_any_free_port():
+    table = os.path.join(os.path.dirname(os.path.abspath(__file__)), "../demo/tires.csv")
+    command = [os.environ["PROGRAM"], "--tests", table, "--port", "0"]
+    with subprocess.Popen(command, stdout=subprocess.PIPE) as process:
+        try:
+            port = int(process.stdout.readline().split(b":")[1])
+            assert exchange("ask ping", port) == "answers ping\n"
+        finally:
+            process.terminate()
+
+
+test_any_free_port()
 test_no_answered_point_is_nearer_than_the_one_offered(random.Random(1))
 test_large_tables(random.Random(2))
 test_the_largest_datagrams_and_many_clients(random.Random(3))
