@@ -21,6 +21,7 @@ pub fn triangulate(points: Set<Point>, scale: Scale) -> List<(Point, Point, Poin
 
 fn build(edit mesh: Mesh, scale: Scale, sorted: [Point]) -> Outline {
   require sorted.size >= 2
+  decreases sorted.size
 
   match sorted {
     [a, b] => {

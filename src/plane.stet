@@ -34,6 +34,8 @@ pub fn Bounds.holds(self, point: Point) -> Bool {
   @low.load <= point.load <= @high.load and @low.angle <= point.angle <= @high.angle
 }
 
+pub spec fn Bounds.covers(self, other: Bounds) -> Bool { @holds(other.low) and @holds(other.high) }
+
 pub fn Bounds.center(self) -> Point {
   Point { load: (@low.load + @high.load) / 2, angle: (@low.angle + @high.angle) / 2 }
 }

@@ -2,7 +2,7 @@
 // at only a few pieces.
 import ./plane { Bounds, Point }
 import ./scale { Scale }
-import ./triangle { Triangle }
+import ./triangle { Triangle, stays_in_bounds }
 
 const max_leaf_size = 4
 
@@ -12,6 +12,29 @@ pub type Piece = triangle(Triangle) | point(Point)
 type Content = leaf(List<Piece>) | halves(Region, Region)
 
 pub type Region { bounds: Bounds, content: Content }
+  claim every piece: Piece {
+    if @content.has(piece) { @bounds.covers(piece.bounds()) }
+  }
+
+spec fn Content.has(self, piece: Piece) -> Bool {
+  match self {
+    :leaf(pieces) => pieces.has(piece)
+    :halves(lower, upper) => lower.content.has(piece) or upper.content.has(piece)
+  }
+}
+
+pub spec fn Region.has(self, piece: Piece) -> Bool { @content.has(piece) }
+
+pub spec fn Region.supports(self, point: Point) -> Bool {
+  any piece: Piece { @has(piece) and piece.holds(point) }
+}
+
+pub spec fn Piece.holds(self, point: Point) -> Bool {
+  match self {
+    :triangle(triangle) => triangle.holds(point)
+    :point(own) => own == point
+  }
+}
 
 fn Piece.bounds(self) -> Bounds {
   match self {
@@ -21,6 +44,8 @@ fn Piece.bounds(self) -> Bounds {
 }
 
 fn Piece.nearest(self, target: Point, scale: Scale) -> Point {
+  claim @holds(result)
+
   match self {
     :triangle(triangle) => triangle.nearest(target, scale)
     :point(point) => point
@@ -29,6 +54,8 @@ fn Piece.nearest(self, target: Point, scale: Scale) -> Point {
 
 pub fn Region.new(take pieces: List<Piece>, scale: Scale) -> Region {
   require not pieces.is_empty()
+  decreases pieces.size
+  claim every piece: Piece { result.has(piece) == (old pieces).has(piece) }
 
   bounds = bounds_of(pieces)
 
@@ -41,8 +68,12 @@ pub fn Region.new(take pieces: List<Piece>, scale: Scale) -> Region {
 }
 
 fn bounds_of(pieces: [Piece]) -> Bounds {
+  claim every piece in pieces { result.covers(piece.bounds()) }
+
   var bounds = pieces[0].bounds()
-  for piece in pieces {
+  for at, piece in pieces {
+    invariant every done in pieces[..at] { bounds.covers(done.bounds()) }
+
     own = piece.bounds()
     bounds = bounds.including(own.low).including(own.high)
   }
@@ -53,6 +84,8 @@ fn bounds_of(pieces: [Piece]) -> Bounds {
 // It's the centers that count. A row of long triangles that lie side by side should be cut between
 // them, however long they are.
 fn sort_along_wider_axis(edit pieces: List<Piece>, scale: Scale) {
+  claim is_permutation(pieces, old pieces)
+
   var centers = Bounds.of_point(pieces[0].bounds().center())
   for piece in pieces { centers = centers.including(piece.bounds().center()) }
 
@@ -65,6 +98,17 @@ fn sort_along_wider_axis(edit pieces: List<Piece>, scale: Scale) {
 
 // On a side or a corner that triangles share, this returns the same one of them every time.
 pub fn Region.triangle_at(self, point: Point) -> Triangle? {
+  claim if result is some(found) { @has(:triangle(found)) and found.holds(point) }
+  claim if result is none {
+    every triangle: Triangle { not (@has(:triangle(triangle)) and triangle.holds(point)) }
+  }
+
+  prove every triangle: Triangle {
+    if @has(:triangle(triangle)) and triangle.holds(point) { @bounds.holds(point) }
+  } by {
+    stays_in_bounds(triangle, point)
+  }
+
   if not @bounds.holds(point) { return none }
   match @content {
     :leaf(pieces) => {
@@ -79,10 +123,14 @@ pub fn Region.triangle_at(self, point: Point) -> Triangle? {
 }
 
 pub fn Region.nearest(self, target: Point, scale: Scale) -> Point {
+  claim @supports(result)
+
   match @content {
     :leaf(pieces) => {
       var best = pieces[0].nearest(target, scale)
       for piece in pieces[1..] {
+        invariant @supports(best)
+
         best = scale.nearer(target, best, piece.nearest(target, scale))
       }
 
@@ -100,6 +148,8 @@ pub fn Region.nearest(self, target: Point, scale: Scale) -> Point {
 
 // Returns `best`, unless this region has a nearer point.
 fn Region.improve(self, best: Point, target: Point, scale: Scale) -> Point {
+  claim result == best or @supports(result)
+
   if not scale.is_nearer(target, @bounds.nearest(target), best) { return best }
   scale.nearer(target, best, @nearest(target, scale))
 }

@@ -32,6 +32,71 @@ pub fn Triangle.holds(self, point: Point) -> Bool {
   weights.a >= 0 and weights.b >= 0 and weights.c >= 0
 }
 
+// The weights are the point's recipe: averaging the corners by them gives the point itself. So a
+// point that `holds` accepts really is between the three tests.
+pub proof fn weights_make_the_point(triangle: Triangle, point: Point) {
+  claim triangle.is_average(triangle.weights(point), point)
+}
+
+// The converse: `holds` accepts every average of the corners that has no negative weight.
+pub proof fn every_average_is_held(triangle: Triangle, weights: Weights, point: Point) {
+  require triangle.is_average(weights, point), weights.a >= 0, weights.b >= 0, weights.c >= 0
+  claim triangle.holds(point)
+
+  spec a = triangle.a.point
+  spec b = triangle.b.point
+  spec c = triangle.c.point
+  same_side(a, b, c, weights.a, weights.b, weights.c, point)
+  same_side(b, c, a, weights.b, weights.c, weights.a, point)
+  same_side(c, a, b, weights.c, weights.a, weights.b, point)
+}
+
+// An average of a, b and c is on a's side of the line from b to c.
+proof fn same_side(a: Point, b: Point, c: Point, of_a: Int, of_b: Int, of_c: Int, point: Point) {
+  spec whole = of_a + of_b + of_c
+
+  require of_a >= 0, whole > 0, signed_area(a, b, c) > 0
+  require of_a * a.load + of_b * b.load + of_c * c.load == whole * point.load
+  require of_a * a.angle + of_b * b.angle + of_c * c.angle == whole * point.angle
+
+  claim signed_area(point, b, c) >= 0
+
+  prove whole * signed_area(point, b, c) == of_a * signed_area(a, b, c)
+  mul_nonnegative(of_a, signed_area(a, b, c))
+}
+
+pub spec fn Triangle.is_average(self, weights: Weights, point: Point) -> Bool {
+  whole = weights.a + weights.b + weights.c
+  whole > 0
+    and weights.a * @a.point.load + weights.b * @b.point.load + weights.c * @c.point.load
+      == whole * point.load
+    and weights.a * @a.point.angle + weights.b * @b.point.angle + weights.c * @c.point.angle
+      == whole * point.angle
+}
+
+pub proof fn stays_in_bounds(triangle: Triangle, point: Point) {
+  claim if triangle.holds(point) { triangle.bounds().holds(point) }
+
+  if triangle.holds(point) {
+    weights_make_the_point(triangle, point)
+    spec weights = triangle.weights(point)
+    average_is_between(
+      weights, triangle.a.point.load, triangle.b.point.load, triangle.c.point.load, point.load,
+    )
+    average_is_between(
+      weights, triangle.a.point.angle, triangle.b.point.angle, triangle.c.point.angle, point.angle,
+    )
+  }
+}
+
+// Whether `force` is within half a millionth of the exact weighted average.
+pub spec fn Triangle.is_blend(self, point: Point, force: Int) -> Bool {
+  weights = @weights(point)
+  whole = weights.a + weights.b + weights.c
+  total = weights.a * @a.force + weights.b * @b.force + weights.c * @c.force
+  -whole <= 2 * (force * whole - total) <= whole
+}
+
 pub spec fn Triangle.is_within_forces(self, force: Int) -> Bool {
   min(@a.force, min(@b.force, @c.force)) <= force <= max(@a.force, max(@b.force, @c.force))
 }
@@ -39,6 +104,7 @@ pub spec fn Triangle.is_within_forces(self, force: Int) -> Bool {
 // The weighted average of the three forces, to the nearest millionth.
 pub fn Triangle.blend(self, point: Point) -> Force {
   proved require @holds(point)
+  claim @is_blend(point, result)
   claim @is_within_forces(result)
 
   weights = @weights(point)
