@@ -21,6 +21,28 @@ pub type Envelope {
   scale: Scale,
   region: Region,
 }
+  claim every point, test in @tests { test.point == point }
+  claim every point: Point {
+    if @region.has(:point(point)) { @tests.has(point) }
+  }
+  claim every triangle: Triangle {
+    if @region.has(:triangle(triangle)) { is_evidence(triangle, @tests, @limits) }
+  }
+
+// The triangle's corners are real tests, and it isn't a gap.
+spec fn is_evidence(triangle: Triangle, tests: Map<Point, Test>, limits: Limits) -> Bool {
+  limits.allow(triangle) and has_real_corners(triangle, tests)
+}
+
+spec fn has_real_corners(triangle: Triangle, tests: Map<Point, Test>) -> Bool {
+  every test in triangle.tests() { tests.get(test.point) == test }
+}
+
+// The tested region is the tests' own points, and the triangles that aren't gaps.
+pub spec fn Envelope.is_tested(self, point: Point) -> Bool {
+  @tests.has(point)
+    or any triangle: Triangle { @region.has(:triangle(triangle)) and triangle.holds(point) }
+}
 
 pub data NoTriangles {}
 
@@ -29,11 +51,15 @@ pub NoTriangles is Shown {
 }
 
 pub fn Envelope.new(take tests: Map<Point, Test>, overrides: Overrides = Overrides {}) -> Envelope {
+  proved require every point, test in tests { test.point == point }
+  claim if succeeds { identical(result.tests, old tests) }
+  claim if succeeds and overrides.load is some(load) { result.limits.load == load }
+  claim if succeeds and overrides.angle is some(angle) { result.limits.angle == angle }
+
   // Sorted, so that the order of the file's rows changes no answer.
   points = tests.keys().sorted_by(point => (point.load, point.angle))
   scale = Scale.of_points(points) else fail NoTriangles {}
-  triangles = delaunay.triangulate(Set.of(points), scale)
-    .map(((a, b, c)) => { Triangle { a: tests[a], b: tests[b], c: tests[c] } })
+  triangles = join(tests, scale)
   if triangles.is_empty() { fail NoTriangles {} }
 
   limits = Limits.choose(triangles, overrides)
@@ -49,7 +75,43 @@ pub fn Envelope.new(take tests: Map<Point, Test>, overrides: Overrides = Overrid
   }
 }
 
+fn join(tests: Map<Point, Test>, scale: Scale) -> List<Triangle> {
+  proved require every point, test in tests { test.point == point }
+  claim every triangle in result { has_real_corners(triangle, tests) }
+
+  var triangles = List<Triangle>()
+  for (a, b, c) in delaunay.triangulate(Set.of(tests.keys()), scale) {
+    invariant every triangle in triangles { has_real_corners(triangle, tests) }
+
+    triangles.push(Triangle { a: tests[a], b: tests[b], c: tests[c] })
+  }
+
+  triangles
+}
+
 pub fn Envelope.answer(self, point: Point) -> Answer {
+  // A measured point returns exactly that measurement, and no other point passes for one.
+  claim every _, test in @tests {
+    if test.point == point { result is :measured(found, _) and found == test }
+  }
+
+  claim if result is :measured(test, _) { test.point == point and @tests.get(point) == test }
+  claim if result is :measured(_, some(triangle)) {
+    is_evidence(triangle, @tests, @limits) and triangle.holds(point)
+  }
+
+  // A blend comes from real tests that surround the point, and stays within their forces.
+  claim if result is :blended(force, triangle) {
+    is_evidence(triangle, @tests, @limits)
+      and triangle.holds(point)
+      and triangle.is_blend(point, force)
+      and triangle.is_within_forces(force)
+  }
+
+  // Just the points outside the tested region are flagged, and they're offered one that's inside.
+  claim (result is :outside(_)) == not @is_tested(point)
+  claim if result is :outside(nearest) { @is_tested(nearest) }
+
   around = @region.triangle_at(point)
   if @tests.get(point) is some(test) { return :measured(test, around) }
   triangle = around else return :outside(@region.nearest(point, @scale))

@@ -34,6 +34,10 @@ pub Problem is Shown {
 
 // Reads a table with the columns test, load, angle and force. Other columns are ignored.
 pub fn parse(text: Str) -> Map<Point, Test> {
+  claim if succeeds {
+    every point, test in result { test.point == point }
+  }
+
   var rows = csv.named_reader(text, ',')
   rows.rename_columns(column => column.trim().lower_ascii())
 

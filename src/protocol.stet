@@ -23,7 +23,7 @@ pub fn reply_to(envelope: Envelope, datagram: [u8]) -> Text? {
     return "error {request.tag} more than {max_questions} questions\n"
   }
 
-  lines = request.questions.map(question => answer_line(envelope, question))
+  lines = answer_all(envelope, request.questions).map(answer => "{describe(answer)}\n")
   "answers {request.tag}\n{lines.join("")}"
 }
 
@@ -45,13 +45,19 @@ fn parse_question(line: Str) -> Point? {
   }
 }
 
-fn answer_line(envelope: Envelope, question: Point?) -> Text {
-  point = question else return "invalid\n"
-  "{describe(envelope.answer(point))}\n"
+fn answer_all(envelope: Envelope, questions: [Point?]) -> List<Answer?> {
+  // Each question gets its own answer, in its own place, whatever else is in the batch.
+  claim result.size == questions.size
+  claim every at, question in questions {
+    if question is some(point) { result[at] == envelope.answer(point) } else { result[at] is none }
+  }
+
+  questions.map(question => envelope.answer(try question))
 }
 
-fn describe(answer: Answer) -> Text {
-  match answer {
+fn describe(answer: Answer?) -> Text {
+  known = answer else return "invalid"
+  match known {
     :measured(test, none) => "measured {quantity(test.force)} - - {test.name}"
     :measured(test, some(triangle)) => {
       others = names(triangle).filter(name => name != test.name).join(" ")
