@@ -110,3 +110,32 @@ test "the order of the tests changes no answer" (
   forward = envelope_of(tests) catch _ { return }
   expect forward.answer(at(load, angle)) == envelope_of(tests.reversed()).answer(at(load, angle))
 }
+
+// A model that knows nothing of triangles: a point is beyond the tests if a line through it has
+// them all strictly on one side. On a grid this small, one of these directions will do.
+fn is_beyond(tests: [Test], point: Point) -> Bool {
+  for x in -8..=8 {
+    for y in -8..=8 {
+      if tests.all(test => {
+        x * (test.point.load - point.load) + y * (test.point.angle - point.angle) > 0
+      }) {
+        return true
+      }
+    }
+  }
+
+  false
+}
+
+test "with no gaps, just the points beyond all the tests are flagged" (
+  pairs: List<(Small, Small)>,
+) {
+  tests = pairs.map(((load, angle)) => test_at(load, angle))
+  envelope = envelope_of(tests, Overrides { load: 8, angle: 8 }) catch _ { return }
+  for load in -5..=5 {
+    for angle in -5..=5 {
+      point = at(load, angle)
+      expect (envelope.answer(point) is :outside(_)) == is_beyond(tests, point)
+    }
+  }
+}

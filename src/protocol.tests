@@ -1,5 +1,6 @@
 import ./gaps { Overrides }
 import ./measurements
+import ./samples { Small }
 
 const table_text = """
   test,load,angle,force
@@ -48,4 +49,14 @@ test "anything but a request is ignored" {
 test "a test with only gaps around it has dashes for slopes" {
   envelope = Envelope(measurements.parse(table_text), Overrides { load: 1 })
   expect reply_to(envelope, "ask 7\n20 0\n") == "answers 7\nmeasured -0.5 - - b\n"
+}
+
+test "a batch says what its questions would be told one by one" (pairs: List<(Small, Small)>) {
+  questions = pairs.first_items(max_questions).map(((load, angle)) => "{10 + 3 * load} {angle}\n")
+  singles = questions.map(question => {
+    reply = ask("ask 7\n{question}") else panic("that's a request")
+    Text(reply.trim_prefix("answers 7\n"))
+  })
+
+  expect ask("ask 7\n{questions.join("")}") == "answers 7\n{singles.join("")}"
 }
