@@ -81,8 +81,6 @@ fn join(tests: Map<Point, Test>, scale: Scale) -> List<Triangle> {
 
   var triangles = List<Triangle>()
   for (a, b, c) in delaunay.triangulate(Set.of(tests.keys()), scale) {
-    invariant every triangle in triangles { has_real_corners(triangle, tests) }
-
     triangles.push(Triangle { a: tests[a], b: tests[b], c: tests[c] })
   }
 

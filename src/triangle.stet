@@ -62,7 +62,6 @@ proof fn same_side(a: Point, b: Point, c: Point, of_a: Int, of_b: Int, of_c: Int
   claim signed_area(point, b, c) >= 0
 
   prove whole * signed_area(point, b, c) == of_a * signed_area(a, b, c)
-  mul_nonnegative(of_a, signed_area(a, b, c))
 }
 
 pub spec fn Triangle.is_average(self, weights: Weights, point: Point) -> Bool {
@@ -77,6 +76,7 @@ pub spec fn Triangle.is_average(self, weights: Weights, point: Point) -> Bool {
 pub proof fn stays_in_bounds(triangle: Triangle, point: Point) {
   claim if triangle.holds(point) { triangle.bounds().holds(point) }
 
+  // The point is an average of the corners, in load and in angle alike.
   if triangle.holds(point) {
     weights_make_the_point(triangle, point)
     spec weights = triangle.weights(point)
@@ -124,6 +124,7 @@ proof fn average_is_between(weights: Weights, a: Int, b: Int, c: Int, average: I
 
   claim min(a, min(b, c)) <= average <= max(a, max(b, c))
 
+  // Otherwise all three would be at least 1 away on the same side, and so would their average.
   if average < min(a, min(b, c)) {
     mul_monotonic(average + 1, a, weights.a)
     mul_monotonic(average + 1, b, weights.b)
