@@ -1,4 +1,86 @@
 # Inside the Tested Envelope
 
-A UDP server that interpolates between scattered tire test measurements, and refuses to invent values
-beyond the tested region.
+A UDP server that tells a landing gear simulator a tire's force at any load and angle that the tests
+support. It joins the test points into Delaunay triangles, blends the three tests around each
+question, and treats very long triangles as gaps. Anywhere else it gives no force, only the nearest
+point that it could answer at.
+
+## Running it
+
+    stet build
+    tmp/main --tests demo/tires.csv --port 7400
+
+It listens on 127.0.0.1 until it gets SIGTERM, and exits with 2 if it can't start. From another
+terminal:
+
+    python3 - <<'END'
+    import socket
+    client = socket.socket(type=socket.SOCK_DGRAM)
+    client.settimeout(1)
+    client.sendto(b"ask 1\n30100 2\n35000 5\n80000 2\n", ("127.0.0.1", 7400))
+    print(client.recv(65536).decode(), end="")
+    END
+
+prints
+
+    answers 1
+    measured 9610 0.279561316 4791.02193 T09 T02 T08
+    blended 20590.956353 0.550727449 1743.87003 T10 T11 T18
+    outside 99790 2
+
+The last question falls in a gap between two groups of tests. The demo's data is made up.
+
+**The tests** are a CSV file with the columns `test`, `load`, `angle` and `force`, in any units. A
+test's name is 1 to 32 printable ASCII characters with no spaces. Names and points must be unique,
+and the points can't all be on one line.
+
+**Numbers,** in the file and in questions, are exact decimals with at most six places, so format
+them with `%.6f`. A load or a force is within ±100,000,000, and an angle within ±360.
+
+**A gap** is a triangle whose loads differ by more than `--max-load-span`, or whose angles differ by
+more than `--max-angle-span`. Each defaults to three times the median triangle's span, and the
+server logs both as it starts. Set them if you know how far your tire's data can be trusted.
+
+## The protocol
+
+A request is one datagram of text: the line `ask TAG`, and then up to 256 lines of `LOAD ANGLE`. The
+tag is any word of up to 64 printable ASCII characters. The reply is one datagram, of under 48 KB:
+the line `answers TAG`, and then a line for each question, in order.
+
+| Line | Meaning |
+|-|-|
+| `measured FORCE PER_LOAD PER_ANGLE TEST TEST TEST` | The first test was run at this very point. The slopes come from all three. |
+| `measured FORCE - - TEST` | The same, for a test with only gaps around it, which has no slopes. |
+| `blended FORCE PER_LOAD PER_ANGLE TEST TEST TEST` | The force on the plane through these three tests, and that plane's slopes. |
+| `outside LOAD ANGLE` | The point is beyond the tests or in a gap. This is the nearest one that isn't. |
+| `invalid` | The line wasn't two numbers as described above. |
+
+A longer batch gets `error TAG more than 256 questions`, and a datagram that isn't a request gets no
+reply. Datagrams can be lost or reordered, so give each request a new tag, and send it again if no
+reply comes. Asking changes nothing.
+
+## What's proved
+
+For any tests that were loaded, and any question that was read:
+
+- A question at a measured point gets exactly that test, and no other point is called measured.
+- A blend cites three real tests that surround the point and are within the span limits of each
+  other. Its force is their weighted average to the nearest millionth, and is never below or above
+  all three.
+- A point is flagged as outside if, and only if, it's neither a measured point nor in one of the
+  server's triangles. None of those triangles is a gap.
+- The point that's offered instead is never itself outside. (Each rounded candidate is checked on
+  every call, and a corner stands in if none passes.)
+- The list of answers has one for each question, in the same order, and each is what that question
+  would get alone.
+
+These are only tested:
+
+- Reading the CSV file and the request, and writing the answers as text.
+- That the triangles are the Delaunay ones, and cover everything between the tests but the gaps.
+- The default span limits, and the slopes.
+- That the offered point is the nearest.
+- That the server doesn't panic. Overflow and indexes are checked at run time.
+
+test/real_server.py compares the built server with exact fractions, and runs tables of 100,000
+tests. Those take about a second and 150 MB to load, and a question in a batch then takes about 5 µs.
