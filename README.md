@@ -83,4 +83,4 @@ These are only tested:
 - That the server doesn't panic. Overflow and indexes are checked at run time.
 
 test/real_server.py compares the built server with exact fractions, and runs tables of 100,000
-tests. Those take about a second and 150 MB to load, and a question in a batch then takes about 5 µs.
+tests. Those take about a second and 160 MB to load, and a question in a batch then takes about 5 µs.
