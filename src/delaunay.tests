@@ -1,5 +1,5 @@
 import random
-import ./samples { Small, at }
+import ./samples { Small, at, circle_depth }
 
 // The outline, by gift wrapping's definition: a side has no point on its right, and none between
 // its ends. Points on one line have no triangles, and so no outline.
@@ -22,16 +22,6 @@ fn is_between(a: Point, b: Point, p: Point) -> Bool {
     and (a.load - p.load) * (b.load - p.load) + (a.angle - p.angle) * (b.angle - p.angle) < 0
 }
 
-// The textbook determinant, for small coordinates on equal scales.
-fn is_in_plain_circle(a: Point, b: Point, c: Point, d: Point) -> Bool {
-  (ax, ay, bx, by) = (a.load - d.load, a.angle - d.angle, b.load - d.load, b.angle - d.angle)
-  (cx, cy) = (c.load - d.load, c.angle - d.angle)
-  (ax * ax + ay * ay) * (bx * cy - cx * by)
-      - (bx * bx + by * by) * (ax * cy - cx * ay)
-      + (cx * cx + cy * cy) * (ax * by - bx * ay)
-    > 0
-}
-
 const equal_scales = Scale { load: 1, angle: 1 }
 
 // If the triangles all go counterclockwise, and their sides cancel in pairs to leave just the
@@ -40,7 +30,7 @@ fn expect_delaunay(points: Set<Point>) {
   var sides = Set<(Point, Point)>()
   for (a, b, c) in triangulate(points, equal_scales) {
     expect signed_area(a, b, c) > 0
-    expect not points.any(point => is_in_plain_circle(a, b, c, point))
+    expect not points.any(point => circle_depth(a, b, c, point) > 0)
     for side in [(a, b), (b, c), (c, a)] { expect sides.add(side) }
   }
 

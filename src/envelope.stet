@@ -20,28 +20,33 @@ pub type Envelope {
   pub readonly limits: Limits,
   scale: Scale,
   region: Region,
+  triangles: ProofOnly<List<Triangle>>,  // with the gaps
 }
   claim every point, test in @tests { test.point == point }
-  claim every point: Point {
-    if @region.has(:point(point)) { @tests.has(point) }
-  }
+  claim every triangle in @triangles { has_real_corners(triangle, @tests) }
+  // The region has every test's point and every triangle that isn't a gap, and nothing else.
+  claim every point: Point { @region.has(:point(point)) == @tests.has(point) }
   claim every triangle: Triangle {
-    if @region.has(:triangle(triangle)) { is_evidence(triangle, @tests, @limits) }
+    @region.has(:triangle(triangle)) == (@triangles.has(triangle) and @limits.allow(triangle))
   }
 
-// The triangle's corners are real tests, and it isn't a gap.
-spec fn is_evidence(triangle: Triangle, tests: Map<Point, Test>, limits: Limits) -> Bool {
-  limits.allow(triangle) and has_real_corners(triangle, tests)
+spec fn corners_of(triangles: [Triangle]) -> [(Point, Point, Point)] {
+  triangles.map(triangle => (triangle.a.point, triangle.b.point, triangle.c.point))
 }
 
 spec fn has_real_corners(triangle: Triangle, tests: Map<Point, Test>) -> Bool {
   every test in triangle.tests() { tests.get(test.point) == test }
 }
 
+// The triangle joins real tests, and isn't a gap.
+pub spec fn Envelope.is_evidence(self, triangle: Triangle) -> Bool {
+  @triangles.has(triangle) and has_real_corners(triangle, @tests) and @limits.allow(triangle)
+}
+
 // The tested region is the tests' own points, and the triangles that aren't gaps.
 pub spec fn Envelope.is_tested(self, point: Point) -> Bool {
   @tests.has(point)
-    or any triangle: Triangle { @region.has(:triangle(triangle)) and triangle.holds(point) }
+    or any triangle in @triangles { @limits.allow(triangle) and triangle.holds(point) }
 }
 
 pub data NoTriangles {}
@@ -53,38 +58,53 @@ pub NoTriangles is Shown {
 pub fn Envelope.new(take tests: Map<Point, Test>, overrides: Overrides = Overrides {}) -> Envelope {
   proved require every point, test in tests { test.point == point }
   claim if succeeds { identical(result.tests, old tests) }
+
+  // It has all the triangles that `delaunay` finds, and no others.
+  claim if succeeds { Scale.of_points(result.tests.keys()) == result.scale }
+  claim if succeeds and triangulate(result.tests, result.scale) returns corners {
+    corners_of(result.triangles) == corners
+  }
+
   claim if succeeds and overrides.load is some(load) { result.limits.load == load }
   claim if succeeds and overrides.angle is some(angle) { result.limits.angle == angle }
 
-  // Sorted, so that the order of the file's rows changes no answer.
-  points = tests.keys().sorted_by(point => (point.load, point.angle))
-  scale = Scale.of_points(points) else fail NoTriangles {}
+  scale = Scale.of_points(tests.keys()) else fail NoTriangles {}
   triangles = join(tests, scale)
   if triangles.is_empty() { fail NoTriangles {} }
 
   limits = Limits.choose(triangles, overrides)
   kept = triangles.filter(triangle => limits.allow(triangle))
-  pieces = kept.map(triangle => Piece.triangle(triangle)) + points.map(point => Piece.point(point))
+  region = Region(pieces_of(kept, tests), scale)
   Envelope {
     tests,
     triangle_count: kept.size,
     gap_count: triangles.size - kept.size,
     limits,
     scale,
-    region: Region(pieces, scale),
+    region,
+    triangles: proof_only(triangles),
   }
+}
+
+fn pieces_of(triangles: [Triangle], tests: Map<Point, Test>) -> List<Piece> {
+  claim every triangle: Triangle { result.has(:triangle(triangle)) == triangles.has(triangle) }
+  claim every point: Point { result.has(:point(point)) == tests.has(point) }
+
+  // Sorted, so that the order of the file's rows changes no answer.
+  points = tests.keys().sorted_by(point => (point.load, point.angle))
+  triangles.map(triangle => Piece.triangle(triangle)) + points.map(point => Piece.point(point))
 }
 
 fn join(tests: Map<Point, Test>, scale: Scale) -> List<Triangle> {
   proved require every point, test in tests { test.point == point }
   claim every triangle in result { has_real_corners(triangle, tests) }
+  claim if triangulate(tests, scale) returns corners { corners_of(result) == corners }
 
-  var triangles = List<Triangle>()
-  for (a, b, c) in delaunay.triangulate(Set.of(tests.keys()), scale) {
-    triangles.push(Triangle { a: tests[a], b: tests[b], c: tests[c] })
-  }
+  triangulate(tests, scale).map(((a, b, c)) => Triangle { a: tests[a], b: tests[b], c: tests[c] })
+}
 
-  triangles
+fn triangulate(tests: Map<Point, Test>, scale: Scale) -> List<(Point, Point, Point)> {
+  delaunay.triangulate(Set.of(tests.keys()), scale)
 }
 
 pub fn Envelope.answer(self, point: Point) -> Answer {
@@ -95,12 +115,12 @@ pub fn Envelope.answer(self, point: Point) -> Answer {
 
   claim if result is :measured(test, _) { test.point == point and @tests.get(point) == test }
   claim if result is :measured(_, some(triangle)) {
-    is_evidence(triangle, @tests, @limits) and triangle.holds(point)
+    @is_evidence(triangle) and triangle.holds(point)
   }
 
   // A blend comes from real tests that surround the point, and stays within their forces.
   claim if result is :blended(force, triangle) {
-    is_evidence(triangle, @tests, @limits)
+    @is_evidence(triangle)
       and triangle.holds(point)
       and triangle.is_blend(point, force)
       and triangle.is_within_forces(force)

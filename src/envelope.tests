@@ -1,5 +1,5 @@
 import ./plane { unit }
-import ./samples { Small, at, test_at }
+import ./samples { Small, at, circle_depth, test_at }
 
 fn envelope_of(tests: [Test], overrides: Overrides = Overrides {}) -> Envelope {
   Envelope(Map.of(tests, test => (test.point, test)), overrides)
@@ -136,6 +136,66 @@ test "with no gaps, just the points beyond all the tests are flagged" (
     for angle in -5..=5 {
       point = at(load, angle)
       expect (envelope.answer(point) is :outside(_)) == is_beyond(tests, point)
+    }
+  }
+}
+
+// A model that tries every three tests. A triangle whose circle has no other test in it or on it is
+// in every Delaunay triangulation, and one whose circle has a test inside is in none.
+data Candidate { corners: [Point; 3], is_certain: Bool }
+
+fn short_candidates(points: [Point], limits: Limits) -> List<Candidate> {
+  var candidates = List<Candidate>()
+  for i, a in points {
+    for b in points[i + 1..] {
+      for c in points[i + 1..] {
+        corners = [a, b, c]
+        is_short = corners.all(p => {
+          corners.all(q => p.load - q.load <= limits.load and p.angle - q.angle <= limits.angle)
+        })
+
+        if turn(a, b, c) > 0 and is_short and points.all(p => circle_depth(a, b, c, p) <= 0) {
+          is_certain = points.count(p => circle_depth(a, b, c, p) == 0) == 3
+          candidates.push(Candidate { corners, is_certain })
+        }
+      }
+    }
+  }
+
+  candidates
+}
+
+fn turn(a: Point, b: Point, c: Point) -> Int {
+  a.load * (b.angle - c.angle) + b.load * (c.angle - a.angle) + c.load * (a.angle - b.angle)
+}
+
+fn Candidate.surrounds(self, point: Point) -> Bool {
+  [0, 1, 2].all(i => turn(@corners[i], @corners[(i + 1) % 3], point) >= 0)
+}
+
+type FewPairs = List<(Small, Small)> where it.size <= 14
+
+test "with gaps, a point is answered just where three neighboring tests are close enough" (
+  pairs: FewPairs,
+  load_span: Small,
+  angle_span: Small,
+) {
+  // Opposite corners make both ranges the same, so that a circle is round.
+  tests = ([(-4, -4), (4, 4)] + pairs).map(((load, angle)) => test_at(load, angle))
+  limits = Limits { load: 8 - load_span.abs(), angle: 8 - angle_span.abs() }
+  envelope = envelope_of(tests, Overrides { load: limits.load, angle: limits.angle }) catch _ {
+    return
+  }
+
+  candidates = short_candidates(envelope.tests.keys(), limits)
+  for load in -5..=5 {
+    for angle in -5..=5 {
+      point = at(load, angle)
+      around = candidates.filter(candidate => candidate.surrounds(point))
+      match envelope.answer(point) {
+        :measured(_, none) | :outside(_) => expect not around.any(candidate => candidate.is_certain)
+        :measured(_, some(_)) | :blended(_, _) => expect not around.is_empty()
+      }
     }
   }
 }
