@@ -65,8 +65,7 @@ pub fn Envelope.new(take tests: Map<Point, Test>, overrides: Overrides = Overrid
     corners_of(result.triangles) == corners
   }
 
-  claim if succeeds and overrides.load is some(load) { result.limits.load == load }
-  claim if succeeds and overrides.angle is some(angle) { result.limits.angle == angle }
+  claim if succeeds { result.limits.are_chosen(result.triangles, overrides) }
 
   scale = Scale.of_points(tests.keys()) else fail NoTriangles {}
   triangles = join(tests, scale)

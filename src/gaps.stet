@@ -10,10 +10,27 @@ pub data Limits { load: Int, angle: Int }
 // The limits that the operator gave.
 pub data Overrides { load: Int? = none, angle: Int? = none }
 
+// Each limit is the operator's, or else three times the median triangle's spread.
+pub spec fn Limits.are_chosen(self, triangles: [Triangle], overrides: Overrides) -> Bool {
+  is_limit(@load, triangles.map(load_spread), overrides.load)
+    and is_limit(@angle, triangles.map(angle_spread), overrides.angle)
+}
+
+spec fn is_limit(limit: Int, spreads: [Int], override: Int?) -> Bool {
+  match override {
+    some(given) => limit == given
+    none => limit % 3 == 0 and is_lower_median(limit / 3, spreads)
+  }
+}
+
+spec fn is_lower_median(middle: Int, values: [Int]) -> Bool {
+  2 * values.count(value => value < middle) < values.size
+    and 2 * values.count(value => value <= middle) >= values.size
+}
+
 pub fn Limits.choose(triangles: [Triangle], overrides: Overrides) -> Limits {
   require not triangles.is_empty()
-  claim if overrides.load is some(load) { result.load == load }
-  claim if overrides.angle is some(angle) { result.angle == angle }
+  claim result.are_chosen(triangles, overrides)
 
   Limits {
     load: overrides.load else (default_factor * median(triangles.map(load_spread))),
@@ -31,15 +48,30 @@ pub fn Limits.allow(self, triangle: Triangle) -> Bool {
   load_spread(triangle) <= @load and angle_spread(triangle) <= @angle
 }
 
+spec fn spread(a: Int, b: Int, c: Int) -> Int { max(a, max(b, c)) - min(a, min(b, c)) }
+
 fn load_spread(triangle: Triangle) -> Int {
+  claim result == spread(triangle.a.point.load, triangle.b.point.load, triangle.c.point.load)
+
   bounds = triangle.bounds()
   bounds.high.load - bounds.low.load
 }
 
 fn angle_spread(triangle: Triangle) -> Int {
+  claim result == spread(triangle.a.point.angle, triangle.b.point.angle, triangle.c.point.angle)
+
   bounds = triangle.bounds()
   bounds.high.angle - bounds.low.angle
 }
 
 // Of two middle values this takes the lower, which makes more gaps.
-fn median(values: [Int]) -> Int { values.sorted()[(values.size - 1) / 2] }
+fn median(values: [Int]) -> Int {
+  require not values.is_empty()
+  claim is_lower_median(result, values)
+
+  sorted = values.sorted()
+  at = (values.size - 1) / 2
+  prove sorted[at..].count(value => value < sorted[at]) == 0
+  prove sorted[..at + 1].count(value => value <= sorted[at]) == at + 1
+  sorted[at]
+}
