@@ -113,8 +113,14 @@ pub fn Envelope.answer(self, point: Point) -> Answer {
   }
 
   claim if result is :measured(test, _) { test.point == point and @tests.get(point) == test }
-  claim if result is :measured(_, some(triangle)) {
-    @is_evidence(triangle) and triangle.holds(point)
+
+  // It comes with a triangle that it's a corner of, unless all of those are gaps.
+  claim if result is :measured(test, some(triangle)) {
+    @is_evidence(triangle) and triangle.holds(point) and triangle.tests().has(test)
+  }
+
+  claim if result is :measured(test, none) {
+    every triangle in @triangles { not (@limits.allow(triangle) and triangle.tests().has(test)) }
   }
 
   // A blend comes from real tests that surround the point, and stays within their forces.
@@ -129,8 +135,7 @@ pub fn Envelope.answer(self, point: Point) -> Answer {
   claim (result is :outside(_)) == not @is_tested(point)
   claim if result is :outside(nearest) { @is_tested(nearest) }
 
-  around = @region.triangle_at(point)
-  if @tests.get(point) is some(test) { return :measured(test, around) }
-  triangle = around else return :outside(@region.nearest(point, @scale))
+  if @tests.get(point) is some(test) { return :measured(test, @region.triangle_at(point, :corner)) }
+  triangle = @region.triangle_at(point) else return :outside(@region.nearest(point, @scale))
   :blended(triangle.blend(point), triangle)
 }

@@ -42,6 +42,9 @@ test "a measured point takes its slopes from a triangle that it's a corner of" (
     :measured(found, triangle) = envelope.answer(test.point) else panic("it was measured")
     expect found == test
     if triangle is some(around) { expect around.tests().has(test) }
+
+    // Asking for a corner loses nothing, since no other triangle holds a test.
+    expect triangle == envelope.region.triangle_at(test.point)
   }
 }
 

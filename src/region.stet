@@ -96,15 +96,27 @@ fn sort_along_wider_axis(edit pieces: List<Piece>, scale: Scale) {
   }
 }
 
+// Where in a triangle a point has to be.
+pub type Place = anywhere | corner
+
+pub fn Place.matches(self, triangle: Triangle, point: Point) -> Bool {
+  match self {
+    :anywhere => triangle.holds(point)
+    :corner => triangle.has_corner(point)
+  }
+}
+
 // On a side or a corner that triangles share, this returns the same one of them every time.
-pub fn Region.triangle_at(self, point: Point) -> Triangle? {
-  claim if result is some(found) { @has(:triangle(found)) and found.holds(point) }
+pub fn Region.triangle_at(self, point: Point, place: Place = :anywhere) -> Triangle? {
+  claim if result is some(found) { @has(:triangle(found)) and place.matches(found, point) }
   claim if result is none {
-    every triangle: Triangle { not (@has(:triangle(triangle)) and triangle.holds(point)) }
+    every triangle: Triangle {
+      not (@has(:triangle(triangle)) and place.matches(triangle, point))
+    }
   }
 
   prove every triangle: Triangle {
-    if @has(:triangle(triangle)) and triangle.holds(point) { @bounds.holds(point) }
+    if @has(:triangle(triangle)) and place.matches(triangle, point) { @bounds.holds(point) }
   } by {
     stays_in_bounds(triangle, point)
   }
@@ -113,12 +125,12 @@ pub fn Region.triangle_at(self, point: Point) -> Triangle? {
   match @content {
     :leaf(pieces) => {
       for piece in pieces {
-        if piece is :triangle(triangle) and triangle.holds(point) { return triangle }
+        if piece is :triangle(triangle) and place.matches(triangle, point) { return triangle }
       }
 
       none
     }
-    :halves(lower, upper) => lower.triangle_at(point) else upper.triangle_at(point)
+    :halves(lower, upper) => lower.triangle_at(point, place) else upper.triangle_at(point, place)
   }
 }
 

@@ -39,3 +39,12 @@ test "a search of the tree agrees with a look at every piece" (seed: u32) {
       == pieces.map(piece => distance(piece.nearest(point, scale), point)).min()
   }
 }
+
+test "a search for a corner passes over a triangle that only holds the point" {
+  large = Triangle { a: test_at(0, 0), b: test_at(10, 0), c: test_at(0, 10) }
+  small = Triangle { a: test_at(5, 0), b: test_at(5, -2), c: test_at(7, -2) }
+  region = Region([:triangle(large), :triangle(small)], Scale { load: 1, angle: 1 })
+  expect region.triangle_at(at(5, 0)) == large
+  expect region.triangle_at(at(5, 0), :corner) == small
+  expect region.triangle_at(at(4, 0), :corner) is none
+}

@@ -32,6 +32,13 @@ pub fn Triangle.holds(self, point: Point) -> Bool {
   weights.a >= 0 and weights.b >= 0 and weights.c >= 0
 }
 
+pub fn Triangle.has_corner(self, point: Point) -> Bool {
+  claim result == any test in @tests() { test.point == point }
+  claim if result { @holds(point) }
+
+  @a.point == point or @b.point == point or @c.point == point
+}
+
 // The weights are the point's recipe: averaging the corners by them gives the point itself. So a
 // point that `holds` accepts really is between the three tests.
 pub proof fn weights_make_the_point(triangle: Triangle, point: Point) {
