@@ -143,16 +143,59 @@ proof fn average_is_between(weights: Weights, a: Int, b: Int, c: Int, average: I
   }
 }
 
-pub fn Triangle.slopes(self) -> Slopes {
+// The slopes as exact fractions, which share one divisor.
+pub data Gradient { per_load: i128, per_angle: i128, divisor: i128 }
+
+// Following these slopes from one test leads exactly to each of the others.
+pub spec fn Triangle.has_gradient(self, gradient: Gradient) -> Bool {
+  gradient.divisor > 0 and every test in [@b, @c] {
+    (test.force - @a.force) * gradient.divisor == gradient.rise(@a.point, test.point)
+  }
+}
+
+// How much the force changes between two points, times the divisor.
+pub spec fn Gradient.rise(self, from: Point, to: Point) -> Int {
+  @per_load * (to.load - from.load) + @per_angle * (to.angle - from.angle)
+}
+
+pub fn Triangle.gradient(self) -> Gradient {
+  claim @has_gradient(result)
+
   a = @a.point
   b = @b.point
   c = @c.point
   rise_to_b = i128(@b.force - @a.force)
   rise_to_c = i128(@c.force - @a.force)
-  area = F64(signed_area(a, b, c))
+  Gradient {
+    per_load: rise_to_b * (c.angle - a.angle) - rise_to_c * (b.angle - a.angle),
+    per_angle: rise_to_c * (b.load - a.load) - rise_to_b * (c.load - a.load),
+    divisor: signed_area(a, b, c),
+  }
+}
+
+// A simulator that steps along the slopes from one blend gets the next, to within a millionth.
+pub proof fn slopes_predict_blends(triangle: Triangle, from: Point, to: Point) {
+  spec gradient = triangle.gradient()
+
+  require triangle.holds(from), triangle.holds(to)
+
+  claim -gradient.divisor
+    <= (triangle.blend(to) - triangle.blend(from)) * gradient.divisor - gradient.rise(from, to)
+    <= gradient.divisor
+}
+
+// The gradient's fractions, divided out in floating point.
+pub fn Triangle.slopes(self) -> Slopes {
+  spec exact = @gradient()
+
+  claim identical(result.per_load, F64(exact.per_load) / F64(exact.divisor))
+  claim identical(result.per_angle, F64(exact.per_angle) / F64(exact.divisor))
+
+  gradient = @gradient()
+  divisor = F64(gradient.divisor)
   Slopes {
-    per_load: F64(rise_to_b * (c.angle - a.angle) - rise_to_c * (b.angle - a.angle)) / area,
-    per_angle: F64(rise_to_c * (b.load - a.load) - rise_to_b * (c.load - a.load)) / area,
+    per_load: F64(gradient.per_load) / divisor,
+    per_angle: F64(gradient.per_angle) / divisor,
   }
 }
 

@@ -44,6 +44,15 @@ test "the largest triangle and forces don't overflow" {
   expect triangle.slopes().per_load == 0.0
 }
 
+test "the steepest and the gentlest slopes survive the division" {
+  most = 100_000_000 * unit
+  steep = Triangle { a: test_at(0, 0, -most), b: test_at(1, 0, most), c: test_at(0, 1, -most) }
+  expect steep.slopes() == Slopes { per_load: 2e14, per_angle: 0.0 }
+
+  gentle = Triangle { a: test_at(-most, 0, 0), b: test_at(most, 0, -1), c: test_at(-most, 4, 1) }
+  expect gentle.slopes() == Slopes { per_load: -5e-15, per_angle: 0.25 }
+}
+
 test "the nearest point is on a side or at a corner, and is rounded inward" {
   scale = Scale { load: 1, angle: 1 }
   expect corner().nearest(at(3, -7), scale) == at(3, 0)
