@@ -107,6 +107,10 @@ fn triangulate(tests: Map<Point, Test>, scale: Scale) -> List<(Point, Point, Poi
 }
 
 pub fn Envelope.answer(self, point: Point) -> Answer {
+  // Every question gets an answer. The tree is only as deep as the logarithm of its size.
+  claim never panics except ["deep recursion"]
+  claim terminates
+
   // A measured point returns exactly that measurement, and no other point passes for one.
   claim every _, test in @tests {
     if test.point == point { result is :measured(found, _) and found == test }

@@ -19,7 +19,7 @@ pub fn signed_area(a: Point, b: Point, c: Point) -> i128 {
 }
 
 // A rectangle, including its edges.
-pub data Bounds { low: Point, high: Point }
+pub data Bounds { low: Point, high: Point } where low.load <= high.load, low.angle <= high.angle
 
 pub fn Bounds.of_point(point: Point) -> Bounds { Bounds { low: point, high: point } }
 

@@ -12,6 +12,7 @@ pub type Piece = triangle(Triangle) | point(Point)
 type Content = leaf(List<Piece>) | halves(Region, Region)
 
 pub type Region { bounds: Bounds, content: Content }
+  claim if @content is :leaf(pieces) { not pieces.is_empty() }
   claim every piece: Piece {
     if @content.has(piece) { @bounds.covers(piece.bounds()) }
   }

@@ -86,10 +86,12 @@ pub fn Scale.around_nearest(self, target: Point, from: Point, to: Point) -> [Poi
 }
 
 // The whole numbers on each side of the place that's this share of the way between two others.
+// However the floats round, they're never beyond either end.
 fn bracket(from: Int, to: Int, share: F64) -> (Int, Int) {
   offset = share * F64(to - from)
-  below = offset.floor().to_int() else panic("the offset is no more than the distance")
-  above = offset.ceil().to_int() else panic("the offset is no more than the distance")
+  (least, most) = (min(0, to - from), max(0, to - from))
+  below = offset.floor().to_int_clamped(least, most)
+  above = offset.ceil().to_int_clamped(least, most)
   (from + below, from + above)
 }
 
