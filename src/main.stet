@@ -12,7 +12,8 @@ import ./envelope { Envelope }
 import ./gaps { Overrides }
 import ./measurements
 import ./plane { Quantity }
-import ./protocol { quantity }
+import ./protocol
+import ./wording { quantity }
 
 const host: Host = "127.0.0.1"
 

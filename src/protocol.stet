@@ -1,9 +1,8 @@
 // The datagrams, which are lines of text. README.md describes them.
 import decimal
-import printf
 import ./envelope { Answer, Envelope }
 import ./plane { Angle, Load, Point, places }
-import ./triangle { Triangle }
+import ./wording { says }
 
 // The most that one UDP datagram can carry.
 pub const max_datagram_size = 65_507
@@ -23,7 +22,7 @@ pub fn reply_to(envelope: Envelope, datagram: [u8]) -> Text? {
     return "error {request.tag} more than {max_questions} questions\n"
   }
 
-  lines = answer_all(envelope, request.questions).map(answer => "{describe(answer)}\n")
+  lines = answer_all(envelope, request.questions).map(line => "{line}\n")
   "answers {request.tag}\n{lines.join("")}"
 }
 
@@ -45,40 +44,24 @@ fn parse_question(line: Str) -> Point? {
   }
 }
 
-fn answer_all(envelope: Envelope, questions: [Point?]) -> List<Answer?> {
+fn answer_all(envelope: Envelope, questions: [Point?]) -> List<Text> {
   // Each question gets its own answer, in its own place, whatever else is in the batch.
   claim result.size == questions.size
-  claim every at, question in questions {
-    if question is some(point) { result[at] == envelope.answer(point) } else { result[at] is none }
-  }
+  claim every at, question in questions { is_answer(result[at], envelope, question) }
 
-  questions.map(question => envelope.answer(try question))
+  questions.map(question => answer_line(envelope, question))
 }
 
-fn describe(answer: Answer?) -> Text {
-  known = answer else return "invalid"
-  match known {
-    :measured(test, none) => "measured {quantity(test.force)} - - {test.name}"
-    :measured(test, some(triangle)) => {
-      others = names(triangle).filter(name => name != test.name).join(" ")
-      "measured {quantity(test.force)} {slopes(triangle)} {test.name} {others}"
-    }
-    :blended(force, triangle) =>
-      "blended {quantity(force)} {slopes(triangle)} {names(triangle).join(" ")}"
-    :outside(nearest) => "outside {quantity(nearest.load)} {quantity(nearest.angle)}"
+spec fn is_answer(line: [u8], envelope: Envelope, question: Point?) -> Bool {
+  match question {
+    some(point) => says(line.parts(' '), envelope.answer(point))
+    none => line == "invalid"
   }
 }
 
-fn names(triangle: Triangle) -> List<Text> {
-  triangle.tests().map(test => Text(test.name)).sorted()
-}
+fn answer_line(envelope: Envelope, question: Point?) -> Text {
+  claim is_answer(result, envelope, question)
 
-// A slope may be very large or very small, so it has nine significant digits and not fixed places.
-fn slopes(triangle: Triangle) -> Text {
-  both = triangle.slopes()
-  "{printf.format_double(both.per_load, 'g', 9)} {printf.format_double(both.per_angle, 'g', 9)}"
-}
-
-pub fn quantity(millionths: Int) -> Text {
-  decimal.text(millionths, places).without_trailing_zeros()
+  point = question else return "invalid"
+  wording.line(envelope.answer(point))
 }

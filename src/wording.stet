@@ -1,0 +1,114 @@
+// How an answer is written, as one line of words.
+import decimal
+import printf
+import ./envelope { Answer }
+import ./joins { join_lacks, join_splits_back }
+import ./measurements { Force, Name, Test }
+import ./plane { places }
+import ./triangle { Triangle }
+
+// The longest line is "measured", a force, two slopes and three names.
+pub const max_line_size = 160
+
+// The longest that C's "%.9g" writes is like "-1.23456789e-308". printf has no claim that says so,
+// and so each slope is checked as it's written.
+type SlopeWord = Text where it.size <= 16 and is_word(it)
+
+fn is_word(text: [u8]) -> Bool { not text.has(' ') and not text.has('\n') }
+
+// README.md's table of lines.
+pub spec fn says(words: [[u8]], answer: Answer) -> Bool {
+  match answer {
+    :measured(test, none) => words.size == 5
+      and has_force(words, "measured", test.force)
+      and words[2] == "-"
+      and words[3] == "-"
+      and words[4] == test.name
+    :measured(test, some(triangle)) =>
+      cites(words, triangle) and has_force(words, "measured", test.force) and words[4] == test.name
+    :blended(force, triangle) => cites(words, triangle) and has_force(words, "blended", force)
+    :outside(nearest) => words.size == 3
+      and words[0] == "outside"
+      and spells(words[1], nearest.load)
+      and spells(words[2], nearest.angle)
+  }
+}
+
+spec fn has_force(words: [[u8]], kind: [u8], force: Int) -> Bool {
+  words.size >= 2 and words[0] == kind and spells(words[1], force)
+}
+
+spec fn cites(words: [[u8]], triangle: Triangle) -> Bool {
+  words.size == 7
+    and words[2] == printf.format_double(triangle.slopes().per_load, 'g', 9)
+    and words[3] == printf.format_double(triangle.slopes().per_angle, 'g', 9)
+    and every test in triangle.tests() {
+      words[4] == test.name or words[5] == test.name or words[6] == test.name
+    }
+}
+
+// The word is the number with all six places, but for zeros at the end of those, and a bare point.
+spec fn spells(word: [u8], millionths: Int) -> Bool {
+  full = fixed_point_text(millionths, 6)
+  word.is_prefix_of(full)
+    and word.size >= full.size - 7
+    and every at in word.size..full.size { full[at] == '0' or at == full.size - 7 }
+}
+
+pub fn line(answer: Answer) -> Text {
+  proved require is_citable(answer)
+  claim says(result.parts(' '), answer)
+  claim result.size <= max_line_size and not result.has('\n')
+
+  words = words_of(answer)
+  proof join_splits_back(words, ' ')
+  proof join_lacks(words, ' ', '\n')
+  words.join(" ")
+}
+
+spec fn is_citable(answer: Answer) -> Bool {
+  if answer is :measured(test, some(triangle)) { triangle.tests().has(test) }
+}
+
+fn words_of(answer: Answer) -> List<Text> {
+  proved require is_citable(answer)
+  claim says(result, answer)
+  claim every word in result { is_word(word) }
+  claim result.sum(word => word.size + 1) <= max_line_size
+
+  match answer {
+    :measured(test, none) => ["measured", quantity(test.force), "-", "-", test.name]
+    :measured(test, some(triangle)) => cite("measured", test.force, triangle, test)
+    :blended(force, triangle) => cite("blended", force, triangle, none)
+    :outside(nearest) => ["outside", quantity(nearest.load), quantity(nearest.angle)]
+  }
+}
+
+// The names are in order, but for the `first` test's.
+inline fn cite(kind: Str, force: Force, triangle: Triangle, first: Test?) -> List<Text> {
+  slopes = triangle.slopes()
+  (a, b, c) = names(triangle, first)
+  [kind, quantity(force), slope(slopes.per_load), slope(slopes.per_angle), a, b, c]
+}
+
+fn names(triangle: Triangle, first: Test?) -> (Name, Name, Name) {
+  claim every test in triangle.tests() {
+    result.0 == test.name or result.1 == test.name or result.2 == test.name
+  }
+
+  claim if first is some(test) and triangle.tests().has(test) { result.0 == test.name }
+
+  tests = triangle.tests().sorted_by(test => (test != first, test.name[..]))
+  (tests[0].name, tests[1].name, tests[2].name)
+}
+
+// A slope may be very large or very small, so it has nine significant digits and not fixed places.
+fn slope(value: F64) -> SlopeWord { SlopeWord(printf.format_double(value, 'g', 9)) }
+
+pub fn quantity(millionths: Int) -> Text {
+  claim spells(result, millionths)
+  claim is_word(result)
+  claim if -100_000_000_000_000 <= millionths <= 100_000_000_000_000 { result.size <= 17 }
+
+  decimal.text(millionths, places).without_trailing_zeros()
+}
