@@ -1,42 +1,69 @@
 // The datagrams, which are lines of text. README.md describes them.
 import decimal
-import ./envelope { Answer, Envelope }
+import ./envelope { Envelope }
+import ./joins { join_splits_back }
 import ./plane { Angle, Load, Point, places }
 import ./wording { says }
 
 // The most that one UDP datagram can carry.
 pub const max_datagram_size = 65_507
 
-// This many of the longest answers still fit in one datagram.
 const max_questions = 256
 const max_tag_size = 64
-
-// A question that can't be read is none, and keeps its place.
-data Request { tag: Text, questions: List<Point?> }
 
 // Returns none for a datagram that isn't a request. Those get no reply, since two servers that
 // answered each other's errors would never stop.
 pub fn reply_to(envelope: Envelope, datagram: [u8]) -> Text? {
-  request = try parse_request(datagram)
-  if request.questions.size > max_questions {
-    return "error {request.tag} more than {max_questions} questions\n"
+  spec asked = datagram.utf8_lossy().lines()
+
+  // Every request gets a reply, and nothing else does.
+  claim (result is not none) == (asked.size > 0 and parse_tag(asked[0]) is not none)
+
+  // Each question gets its own answer, in its own place, whatever else is in the batch.
+  claim if result is some(reply) and asked.size <= 1 + 256 {
+    lines = reply.parts('\n')
+    lines.size == asked.size + 1
+      and parse_tag(asked[0]) is some(tag)
+      and lines[0] == "answers {tag}"
+      and (every at in 1..asked.size { is_answer(lines[at], envelope, parse_question(asked[at])) })
+      and lines[asked.size] == ""
   }
 
-  lines = answer_all(envelope, request.questions).map(line => "{line}\n")
-  "answers {request.tag}\n{lines.join("")}"
-}
+  claim if result is some(reply) and asked.size > 1 + 256 {
+    parse_tag(asked[0]) is some(tag) and reply == "error {tag} more than 256 questions\n"
+  }
 
-fn parse_request(datagram: [u8]) -> Request? {
   // Invalid UTF-8 spoils only the line that it's in.
   text = datagram.utf8_lossy()
   lines = text.lines()
-  ["ask", tag] = (try lines.first()).words().list()[..] else return none
+  tag = try parse_tag(try lines.first())
+  questions = lines[1..]
+  if questions.size > max_questions { return "error {tag} more than {max_questions} questions\n" }
+
+  as_lines("answers {tag}", answer_all(envelope, questions))
+}
+
+fn parse_tag(line: Str) -> Text? {
+  spec words = line.word_list()
+
+  claim if words.size == 2
+      and words[0] == "ask"
+      and words[1].size <= 64
+      and (every byte in words[1] { byte is '!'..='~' }) {
+    result is some(tag) and tag == words[1]
+  } else {
+    result is none
+  }
+
+  ["ask", tag] = line.words().list()[..] else return none
   if tag.size > max_tag_size or not tag.bytes.all(byte => byte is '!'..='~') { return none }
-  Request { tag, questions: lines[1..].map(parse_question) }
+  Text(tag)
 }
 
 // Extra decimal places are refused, since rounding could move a point into the tested region.
 fn parse_question(line: Str) -> Point? {
+  claim every point: Point { (result == point) == asks(line, point) }
+
   [load, angle] = line.words().list()[..] else return none
   Point {
     load: try Load.of(try decimal.read(load, places)),
@@ -44,12 +71,33 @@ fn parse_question(line: Str) -> Point? {
   }
 }
 
-fn answer_all(envelope: Envelope, questions: [Point?]) -> List<Text> {
-  // Each question gets its own answer, in its own place, whatever else is in the batch.
-  claim result.size == questions.size
-  claim every at, question in questions { is_answer(result[at], envelope, question) }
+spec fn asks(line: Str, point: Point) -> Bool {
+  words = line.words().list()
+  words.size == 2
+    and decimal.read(words[0], 6) == point.load
+    and decimal.read(words[1], 6) == point.angle
+}
 
-  questions.map(question => answer_line(envelope, question))
+fn answer_all(envelope: Envelope, questions: [Str]) -> List<Text> {
+  claim result.size == questions.size
+  claim every at, question in questions {
+    is_answer(result[at], envelope, parse_question(question))
+  }
+
+  claim every line in result { not line.has('\n') }
+
+  questions.map(question => answer_line(envelope, parse_question(question)))
+}
+
+fn as_lines(header: Str, answers: [Text]) -> Text {
+  proved require not header.has('\n'), every answer in answers { not answer.has('\n') }
+  claim result.parts('\n') == [header] + answers + [""]
+
+  var lines: List<Text> = [header]
+  lines.extend(answers)
+  lines.push("")
+  proof join_splits_back(lines, '\n')
+  lines.join("\n")
 }
 
 spec fn is_answer(line: [u8], envelope: Envelope, question: Point?) -> Bool {
@@ -61,6 +109,7 @@ spec fn is_answer(line: [u8], envelope: Envelope, question: Point?) -> Bool {
 
 fn answer_line(envelope: Envelope, question: Point?) -> Text {
   claim is_answer(result, envelope, question)
+  claim not result.has('\n')
 
   point = question else return "invalid"
   wording.line(envelope.answer(point))
