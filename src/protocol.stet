@@ -3,7 +3,7 @@ import decimal
 import ./envelope { Envelope }
 import ./joins { join_splits_back }
 import ./plane { Angle, Load, Point, places }
-import ./wording { says }
+import ./wording { is_line, max_line_size, says }
 
 // The most that one UDP datagram can carry.
 pub const max_datagram_size = 65_507
@@ -32,6 +32,11 @@ pub fn reply_to(envelope: Envelope, datagram: [u8]) -> Text? {
   claim if result is some(reply) and asked.size > 1 + 256 {
     parse_tag(asked[0]) is some(tag) and reply == "error {tag} more than 256 questions\n"
   }
+
+  // The longest reply fits in one datagram.
+  claim if result is some(reply) { reply.size < 48_000 <= max_datagram_size }
+  claim never panics except [wording.slope, "deep recursion"]
+  claim terminates
 
   // Invalid UTF-8 spoils only the line that it's in.
   text = datagram.utf8_lossy()
@@ -84,14 +89,15 @@ fn answer_all(envelope: Envelope, questions: [Str]) -> List<Text> {
     is_answer(result[at], envelope, parse_question(question))
   }
 
-  claim every line in result { not line.has('\n') }
+  claim every line in result { is_line(line) }
 
   questions.map(question => answer_line(envelope, parse_question(question)))
 }
 
 fn as_lines(header: Str, answers: [Text]) -> Text {
-  proved require not header.has('\n'), every answer in answers { not answer.has('\n') }
+  proved require is_line(header), every answer in answers { is_line(answer) }
   claim result.parts('\n') == [header] + answers + [""]
+  claim result.size <= (1 + answers.size) * (max_line_size + 1)
 
   var lines: List<Text> = [header]
   lines.extend(answers)
@@ -109,7 +115,7 @@ spec fn is_answer(line: [u8], envelope: Envelope, question: Point?) -> Bool {
 
 fn answer_line(envelope: Envelope, question: Point?) -> Text {
   claim is_answer(result, envelope, question)
-  claim not result.has('\n')
+  claim is_line(result)
 
   point = question else return "invalid"
   wording.line(envelope.answer(point))

@@ -16,6 +16,8 @@ type SlopeWord = Text where it.size <= 16 and is_word(it)
 
 fn is_word(text: [u8]) -> Bool { not text.has(' ') and not text.has('\n') }
 
+pub spec fn is_line(text: [u8]) -> Bool { text.size <= max_line_size and not text.has('\n') }
+
 // README.md's table of lines.
 pub spec fn says(words: [[u8]], answer: Answer) -> Bool {
   match answer {
@@ -58,7 +60,7 @@ spec fn spells(word: [u8], millionths: Int) -> Bool {
 pub fn line(answer: Answer) -> Text {
   proved require is_citable(answer)
   claim says(result.parts(' '), answer)
-  claim result.size <= max_line_size and not result.has('\n')
+  claim is_line(result)
 
   words = words_of(answer)
   proof join_splits_back(words, ' ')
