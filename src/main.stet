@@ -27,9 +27,26 @@ data Options is cli.Cli {
   max_angle_span: Span?,  // a triangle whose angles differ by more than this is a gap
 }
 
+// Only what arrives is answered, from the table that was loaded, and nothing else is sent.
+claim before handle_datagram(_, envelope, datagram) {
+  (any load_envelope(_) returned loaded { identical(loaded, envelope) })
+    and any next_datagram(_) returned :ok(received) { received == datagram }
+}
+
+claim never uses Udp.reply except [handle_datagram]
+claim never uses Udp.send
+
 data Datagram { sender: net.Peer, bytes: List<u8> }
 
 fn next_datagram(socket: net.Socket) -> tasks.Next<Datagram> {
+  // Whatever arrives is passed on as it came.
+  claim Udp.receive.calls.size == 1
+  claim every Udp.receive(_, bytes, _) returned received {
+    if received is :ok(_, sender) {
+      result is :ok(datagram) and datagram.sender == sender and datagram.bytes == bytes
+    }
+  }
+
   var bytes = List<u8>()
   match Udp.receive(socket, edit bytes, protocol.max_datagram_size) {
     :ok(_, sender) => :ok(Datagram { sender, bytes })
@@ -39,6 +56,20 @@ fn next_datagram(socket: net.Socket) -> tasks.Next<Datagram> {
 }
 
 fn handle_datagram(socket: net.Socket, envelope: Envelope, datagram: Datagram) {
+  // Its sender gets just what `reply_to` says, once, and that fits in a datagram.
+  claim any protocol.reply_to(used, asked) returned _ {
+    identical(used, envelope) and asked == datagram.bytes
+  }
+
+  claim protocol.reply_to.calls.size == 1 and Udp.reply.calls.size <= 1
+  claim after protocol.reply_to returned some(_) { Udp.reply called }
+  claim before Udp.reply(_, to, bytes) {
+    to == datagram.sender
+      and bytes.size <= 65_507
+      and last protocol.reply_to returned some(reply)
+      and bytes == reply.bytes
+  }
+
   reply = protocol.reply_to(envelope, datagram.bytes) else return
 
   // A reply that can't be sent is like one that's lost on the way, and the client asks again.
@@ -50,12 +81,28 @@ fn serve(socket: net.Socket, envelope: Envelope) -> Bool {
   tasks.workers<Datagram>(
     limits: tasks.request_limits,
     () => next_datagram(socket),
-    datagram => handle_datagram(socket, envelope, datagram),
+    datagram => {
+      claim handle_datagram(datagram: datagram) called
+
+      handle_datagram(socket, envelope, datagram)
+    },
   )
   tasks.is_canceled()
 }
 
 fn load_envelope(options: Options) -> Envelope {
+  claim if succeeds {
+    any measurements.parse(_) returned tests { identical(result.tests, tests) }
+  }
+
+  claim before measurements.parse(text) { last io.read_text returned contents and contents == text }
+  claim before Envelope.new(_, given) {
+    given.load == options.max_load_span?.units and given.angle == options.max_angle_span?.units
+  }
+
+  claim if succeeds and options.max_load_span is some(span) { result.limits.load == span.units }
+  claim if succeeds and options.max_angle_span is some(span) { result.limits.angle == span.units }
+
   tests = measurements.parse(io.read_text(options.tests.path()))
   overrides = Overrides { load: options.max_load_span?.units, angle: options.max_angle_span?.units }
   Envelope(tests, overrides)

@@ -68,6 +68,28 @@ test "the server doesn't start with a bad table or a bad limit" {
   )
 }
 
+test "a full batch of long answers arrives whole" {
+  names = ["a", "b", "c"].map(letter => letter.repeat(32))
+  long_table = """
+    test,load,angle,force
+    {names[0]},-99999999,-359,-99999999.999992
+    {names[1]},99999999,-359,-99999999.999999
+    {names[2]},0,359,-99999999.999998
+    """
+
+  tag = "t".repeat(64)
+  line = "measured -99999999.999992 -3.50000004e-14 -3.48189415e-09 {names.join(" ")}\n"
+  scenarios.run(
+    main,
+    settings: ["--tests", "tires.csv", "--port", "8090"],
+    files: [("tires.csv", long_table)],
+    () => {
+      expect send("simulator", "ask {tag}\n{"-99999999 -359\n".repeat(256)}")
+        == "answers {tag}\n{line.repeat(256)}"
+    },
+  )
+}
+
 test "clients that ask at once each get their own answers" {
   with_server(() => {
     replies = simulate(only: [], () => {
