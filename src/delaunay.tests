@@ -1,26 +1,5 @@
 import random
-import ./samples { Small, at, circle_depth }
-
-// The outline, by gift wrapping's definition: a side has no point on its right, and none between
-// its ends. Points on one line have no triangles, and so no outline.
-fn outline_of(points: [Point]) -> Set<(Point, Point)> {
-  var sides = Set<(Point, Point)>()
-  for a in points {
-    for b in points {
-      if points.all(p => signed_area(a, b, p) >= 0 and not is_between(a, b, p))
-          and points.any(p => signed_area(a, b, p) > 0) {
-        sides.add((a, b))
-      }
-    }
-  }
-
-  sides
-}
-
-fn is_between(a: Point, b: Point, p: Point) -> Bool {
-  signed_area(a, b, p) == 0
-    and (a.load - p.load) * (b.load - p.load) + (a.angle - p.angle) * (b.angle - p.angle) < 0
-}
+import ./samples { Small, at, circle_depth, outline_of }
 
 const equal_scales = Scale { load: 1, angle: 1 }
 

@@ -1,6 +1,6 @@
 // Helpers for building test data.
 import ./measurements { Test }
-import ./plane { Point }
+import ./plane { Point, signed_area }
 
 // Generated points on a grid this small are often repeated, on one line or on one circle.
 pub type Small = Int where -4 <= it <= 4
@@ -19,4 +19,25 @@ pub fn circle_depth(a: Point, b: Point, c: Point, d: Point) -> Int {
   (ax * ax + ay * ay) * (bx * cy - cx * by)
     - (bx * bx + by * by) * (ax * cy - cx * ay)
     + (cx * cx + cy * cy) * (ax * by - bx * ay)
+}
+
+// The outline, by gift wrapping's definition: a side has no point on its right, and none between
+// its ends. Points on one line have no triangles, and so no outline.
+pub fn outline_of(points: [Point]) -> Set<(Point, Point)> {
+  var sides = Set<(Point, Point)>()
+  for a in points {
+    for b in points {
+      if points.all(p => signed_area(a, b, p) >= 0 and not is_between(a, b, p))
+          and points.any(p => signed_area(a, b, p) > 0) {
+        sides.add((a, b))
+      }
+    }
+  }
+
+  sides
+}
+
+fn is_between(a: Point, b: Point, p: Point) -> Bool {
+  signed_area(a, b, p) == 0
+    and (a.load - p.load) * (b.load - p.load) + (a.angle - p.angle) * (b.angle - p.angle) < 0
 }
