@@ -1,4 +1,5 @@
 // The tested region, and what the data says about any one point.
+import ./coverage { covers, is_among }
 import ./delaunay
 import ./gaps { Limits, Overrides }
 import ./measurements { Force, Test }
@@ -24,6 +25,8 @@ pub type Envelope {
 }
   claim every point, test in @tests { test.point == point }
   claim every triangle in @triangles { has_real_corners(triangle, @tests) }
+  // The triangles leave no hole among the tests.
+  claim covers(@triangles, @tests.keys())
   // The region has every test's point and every triangle that isn't a gap, and nothing else.
   claim every point: Point { @region.has(:point(point)) == @tests.has(point) }
   claim every triangle: Triangle {
@@ -66,10 +69,16 @@ pub fn Envelope.new(take tests: Map<Point, Test>, overrides: Overrides = Overrid
   }
 
   claim if succeeds { result.limits.are_chosen(result.triangles, overrides) }
+  claim if fails
+      and Scale.of_points((old tests).keys()) is some(scale)
+      and triangulate(old tests, scale) returns corners {
+    corners.is_empty()
+  }
 
   scale = Scale.of_points(tests.keys()) else fail NoTriangles {}
   triangles = join(tests, scale)
   if triangles.is_empty() { fail NoTriangles {} }
+  if not coverage.is_whole(triangles, Set.of(tests.keys())) { panic("the triangles have a hole") }
 
   limits = Limits.choose(triangles, overrides)
   kept = triangles.filter(triangle => limits.allow(triangle))
@@ -142,4 +151,28 @@ pub fn Envelope.answer(self, point: Point) -> Answer {
   if @tests.get(point) is some(test) { return :measured(test, @region.triangle_at(point, :corner)) }
   triangle = @region.triangle_at(point) else return :outside(@region.nearest(point, @scale))
   :blended(triangle.blend(point), triangle)
+}
+
+// A point that's among the tests is only flagged if it's in a triangle that's too long.
+pub proof fn only_gaps_are_refused(envelope: Envelope, point: Point) {
+  require is_among(point, envelope.tests.keys()), envelope.answer(point) is :outside(_)
+  claim any triangle in envelope.triangles {
+    triangle.holds(point) and not envelope.limits.allow(triangle)
+  }
+}
+
+// A point is always flagged if a line has it on one side, and all the tests on the other.
+pub proof fn nothing_is_extrapolated(envelope: Envelope, point: Point) {
+  spec points = envelope.tests.keys()
+
+  require not is_among(point, points)
+
+  claim envelope.answer(point) is :outside(_)
+
+  prove not envelope.tests.has(point)
+  if envelope.answer(point) is :blended(_, triangle) {
+    prove has_real_corners(triangle, envelope.tests)
+    prove every test in triangle.tests() { envelope.tests.has(test.point) }
+    coverage.between_is_among(point, triangle, points)
+  }
 }

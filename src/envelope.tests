@@ -202,3 +202,16 @@ test "with gaps, a point is answered just where three neighboring tests are clos
     }
   }
 }
+
+// Points on a coarse grid over the whole range, each moved by a few millionths, are all but on one
+// line or one circle, and floats can't tell which side they're on.
+test "tests that are nearly in line, over the whole range, leave no hole" (
+  rows: List<(Small, Small, Small, Small)>,
+) {
+  tests = ([(0, 0, 0, 0), (1, 0, 0, 0), (0, 1, 0, 0)] + rows).map(((x, y, nudge_x, nudge_y)) => {
+    Test { ..test_at(x, y), point: at(x * 24_999_999 * unit + nudge_x, y * 89 * unit + nudge_y) }
+  })
+
+  envelope = envelope_of(tests, Overrides { load: 200_000_000 * unit, angle: 720 * unit })
+  for test in tests { expect envelope.answer(test.point) is :measured(_, some(_)) }
+}
