@@ -82,11 +82,12 @@ pub fn Envelope.new(take tests: Map<Point, Test>, overrides: Overrides = Overrid
 
   limits = Limits.choose(triangles, overrides)
   kept = triangles.filter(triangle => limits.allow(triangle))
+  triangle_count = kept.size
   region = Region(pieces_of(kept, tests), scale)
   Envelope {
     tests,
-    triangle_count: kept.size,
-    gap_count: triangles.size - kept.size,
+    triangle_count,
+    gap_count: triangles.size - triangle_count,
     limits,
     scale,
     region,
@@ -94,8 +95,11 @@ pub fn Envelope.new(take tests: Map<Point, Test>, overrides: Overrides = Overrid
   }
 }
 
-fn pieces_of(triangles: [Triangle], tests: Map<Point, Test>) -> List<Piece> {
-  claim every triangle: Triangle { result.has(:triangle(triangle)) == triangles.has(triangle) }
+fn pieces_of(take triangles: [Triangle], tests: Map<Point, Test>) -> List<Piece> {
+  claim every triangle: Triangle {
+    result.has(:triangle(triangle)) == (old triangles).has(triangle)
+  }
+
   claim every point: Point { result.has(:point(point)) == tests.has(point) }
 
   // Sorted, so that the order of the file's rows changes no answer.
