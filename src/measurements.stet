@@ -38,6 +38,17 @@ pub fn parse(text: Str) -> Map<Point, Test> {
     every point, test in result { test.point == point }
   }
 
+  // Each row after the header becomes a test, and none is lost or replaced.
+  claim after csv.named_reader returned _ {
+    after csv.Reader.next returned true { parse_row called }
+  }
+
+  claim if succeeds { last csv.Reader.next returned false }
+  claim if succeeds { result.size == parse_row.calls.size }
+  claim if succeeds {
+    every parse_row(_) returned test { result.get(test.point) == test }
+  }
+
   var rows = csv.named_reader(text, ',')
   rows.rename_columns(column => column.trim().lower_ascii())
 
@@ -56,11 +67,23 @@ pub fn parse(text: Str) -> Map<Point, Test> {
 }
 
 fn parse_row(row: csv.Reader) -> Test {
+  claim if succeeds {
+    row.get("test") is some(name)
+      and result.name == name.trim()
+      and has_number(row, "load", result.point.load)
+      and has_number(row, "angle", result.point.angle)
+      and has_number(row, "force", result.force)
+  }
+
   name = Name.of(cell(row, "test")) else fail Problem.bad_name(row.line)
   load = Load.of(number(row, "load")) else fail Problem.bad_number(row.line, "load")
   angle = Angle.of(number(row, "angle")) else fail Problem.bad_number(row.line, "angle")
   force = Force.of(number(row, "force")) else fail Problem.bad_number(row.line, "force")
   Test { name, point: Point { load, angle }, force }
+}
+
+spec fn has_number(row: csv.Reader, column: Str, millionths: Int) -> Bool {
+  row.get(column) is some(text) and decimal.read(text.trim(), 6) == millionths
 }
 
 fn cell(row: csv.Reader, column: Str) -> Text {

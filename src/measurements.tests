@@ -43,3 +43,17 @@ test "an ambiguous or incomplete table is refused" {
   expect complaint("test,load,force\na,1,2\n") == "there's no column named angle"
   expect parse("{header}a,1,2\n") fails csv.ParseError { line: 2, kind: :wrong_cell_count }
 }
+
+test "a table reads back as the tests that it was written from" (rows: List<(Point, Force)>) {
+  tests = Map.of_pairs(List.filled_by(rows.size, i => {
+    (point, force) = rows[i]
+    (point, Test { name: "T{i}", point, force })
+  }))
+
+  lines = tests.values().map(test => {
+    numbers = [test.point.load, test.point.angle, test.force].map(n => decimal.text(n, places))
+    "{test.name},{numbers.join(",")}\n"
+  })
+
+  expect parse("{header}{lines.join("")}") == tests
+}
