@@ -173,9 +173,7 @@ pub proof fn nothing_is_extrapolated(envelope: Envelope, point: Point) {
 
   claim envelope.answer(point) is :outside(_)
 
-  prove not envelope.tests.has(point)
   if envelope.answer(point) is :blended(_, triangle) {
-    prove has_real_corners(triangle, envelope.tests)
     prove every test in triangle.tests() { envelope.tests.has(test.point) }
     coverage.between_is_among(point, triangle, points)
   }

@@ -69,9 +69,5 @@ fn median(values: [Int]) -> Int {
   require not values.is_empty()
   claim is_lower_median(result, values)
 
-  sorted = values.sorted()
-  at = (values.size - 1) / 2
-  prove sorted[at..].count(value => value < sorted[at]) == 0
-  prove sorted[..at + 1].count(value => value <= sorted[at]) == at + 1
-  sorted[at]
+  values.sorted()[(values.size - 1) / 2]
 }

@@ -7,7 +7,6 @@ pub proof fn join_splits_back(pieces: [[u8]], separator: u8) {
   decreases pieces.size
 
   spec earlier = pieces[..pieces.size - 1]
-  parts_join(earlier.join([separator]), separator, pieces[pieces.size - 1])
   if earlier.size > 0 { join_splits_back(earlier, separator) }
 }
 

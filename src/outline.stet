@@ -44,9 +44,13 @@ fn chain_under(sorted: [Point]) -> List<Side> {
     point = sorted[at]
     var from = sorted[at - 1]
     while sides.last() is some(last) and signed_area(last.from, last.to, point) < 0 {
+      // What's left is still a chain.
       invariant is_chain(sides, sorted[..at], from)
+
+      // The new side passes under all the points that it skips.
       invariant encloses_onward(Side { from, to: point }, sorted[..at])
 
+      // That stays so as it skips one more side.
       proof cut_corner(last, point, sorted[..at])
       from = last.from
       _ = sides.pop()

@@ -72,9 +72,7 @@ fn bounds_of(pieces: [Piece]) -> Bounds {
   claim every piece in pieces { result.covers(piece.bounds()) }
 
   var bounds = pieces[0].bounds()
-  for at, piece in pieces {
-    invariant every done in pieces[..at] { bounds.covers(done.bounds()) }
-
+  for piece in pieces {
     own = piece.bounds()
     bounds = bounds.including(own.low).including(own.high)
   }

@@ -2,7 +2,7 @@
 import decimal
 import printf
 import ./envelope { Answer }
-import ./joins { join_lacks, join_splits_back }
+import ./joins { join_lacks }
 import ./measurements { Force, Name, Test }
 import ./plane { places }
 import ./triangle { Triangle }
@@ -63,7 +63,6 @@ pub fn line(answer: Answer) -> Text {
   claim is_line(result)
 
   words = words_of(answer)
-  proof join_splits_back(words, ' ')
   proof join_lacks(words, ' ', '\n')
   words.join(" ")
 }

@@ -45,10 +45,6 @@ spec fn Walk.meets_first(self, side: Side, later: Side) -> Bool {
 proof fn less_is_transitive(a: Fraction, b: Fraction, c: Fraction) {
   require is_less(a, b), is_less(b, c)
   claim is_less(a, c)
-
-  mul_monotonic(a.top * b.bottom + 1, b.top * a.bottom, c.bottom)
-  mul_monotonic(b.top * c.bottom + 1, c.top * b.bottom, a.bottom)
-  prove a.top * c.bottom * b.bottom < c.top * a.bottom * b.bottom
 }
 
 // The side by which the walk leaves the triangle that `side` makes with `tip`.
@@ -62,10 +58,11 @@ proof fn exit_is_later(walk: Walk, side: Side, tip: Point) {
 
   spec (a, b) = (side.from, side.to)
   spec (x, y) = (walk.goal.load - walk.start.load, walk.goal.angle - walk.start.angle)
+
+  // Measuring along and across the walk multiplies every area by this.
   spec stretch = 2 * (x * x + y * y)
   spec area = stretch * signed_area(b, a, tip)
   prove x != 0 or y != 0
-  prove stretch > 0
   mul_monotonic(1, stretch, signed_area(b, a, tip))
   prove area
     == (walk.along(a) - walk.along(b)) * (walk.across(tip) - walk.across(b))
@@ -80,6 +77,8 @@ proof fn exit_is_later(walk: Walk, side: Side, tip: Point) {
   )
 }
 
+// A triangle's corners, as how far each is along the walk (x) and across it (y). The walk goes in
+// between a and b, and comes out further on.
 proof fn crossings_differ(ax: Int, ay: Int, bx: Int, by: Int, cx: Int, cy: Int) {
   spec area = (ax - bx) * (cy - by) - (ay - by) * (cx - bx)
   spec entry = Fraction { top: ax * by - bx * ay, bottom: by - ay }
@@ -93,9 +92,6 @@ proof fn crossings_differ(ax: Int, ay: Int, bx: Int, by: Int, cx: Int, cy: Int) 
   claim if cy >= 0 {
     is_less(entry, Fraction { top: ax * cy - cx * ay, bottom: cy - ay })
   }
-
-  prove (cx * by - bx * cy) * entry.bottom - entry.top * (by - cy) == area * by
-  prove (ax * cy - cx * ay) * entry.bottom - entry.top * (cy - ay) == area * -ay
 }
 
 proof fn blocked_or_held(walk: Walk, side: Side, tip: Point) {
@@ -106,7 +102,6 @@ proof fn blocked_or_held(walk: Walk, side: Side, tip: Point) {
   claim walk.is_blocked_by(walk.exit(side, tip))
     or (signed_area(tip, b, walk.goal) >= 0 and signed_area(a, tip, walk.goal) >= 0)
 
-  // The goal is on the walk's line, and is an average of the three corners.
   spec (of_a, of_b, of_tip) =
     (signed_area(tip, b, walk.goal), signed_area(a, tip, walk.goal), signed_area(b, a, walk.goal))
   spec (at_a, at_b, at_tip) = (
@@ -114,6 +109,8 @@ proof fn blocked_or_held(walk: Walk, side: Side, tip: Point) {
     signed_area(walk.start, walk.goal, b),
     signed_area(walk.start, walk.goal, tip),
   )
+
+  // The goal is an average of the three corners, and is on the walk's line.
   prove of_a * at_a + of_b * at_b + of_tip * at_tip == 0
   signs_balance(of_a, at_a, of_b, at_b, of_tip, at_tip)
 }
@@ -164,8 +161,6 @@ proof fn walk_arrives(
   decreases ahead.size
   claim any triangle in triangles { triangle.holds(walk.goal) }
 
-  prove has_side(triangles, reversed(side))
-
   if triangles.first_where(triangle => sides_of(triangle).has(reversed(side))) is some(across) {
     step(walk, side, across)
     spec exit = walk.exit(side, tip_of(across, reversed(side)))
@@ -200,7 +195,7 @@ proof fn closed_triangles_cover(triangles: [Triangle], points: [Point]) {
   }
 }
 
-// A point's area with a side is the average of the corners' areas.
+// A triangle whose corners are on a side's left is all on its left.
 proof fn stays_on_left(point: Point, triangle: Triangle, side: Side) {
   spec weights = triangle.weights(point)
   spec a = signed_area(side.from, side.to, triangle.a.point)
@@ -212,6 +207,8 @@ proof fn stays_on_left(point: Point, triangle: Triangle, side: Side) {
   claim signed_area(side.from, side.to, point) >= 0
 
   spec whole = signed_area(triangle.a.point, triangle.b.point, triangle.c.point)
+
+  // The point's area with the side is the average of the corners' areas.
   prove whole * signed_area(side.from, side.to, point)
     == weights.a * a + weights.b * b + weights.c * c
   mul_nonnegative(weights.a, a)

@@ -44,9 +44,6 @@ proof fn turns_add(a: Side, b: Side, c: Side) {
   claim turn(a, c) >= 0
 
   prove turn(a, c) * advance(b) == turn(a, b) * advance(c) + turn(b, c) * advance(a)
-
-  mul_nonnegative(turn(a, b), advance(c))
-  mul_nonnegative(turn(b, c), advance(a))
 }
 
 // A side to a point that's below `last` passes under all that `last` did.
@@ -67,8 +64,6 @@ proof fn keeps_behind(last: Side, next: Point, point: Point) {
   require advance(last) > 0, rank(point) <= rank(last.to) <= rank(next)
   require signed_area(last.from, last.to, next) >= 0, signed_area(last.from, last.to, point) >= 0
   claim signed_area(last.to, next, point) >= 0
-
-  turns_add(Side { from: point, to: last.to }, last, Side { from: last.to, to: next })
 }
 
 // A point that's on the left of the last side is on the left of an earlier one too.
@@ -104,5 +99,4 @@ proof fn extend_chain(sides: [Side], points: [Point], side: Side) {
   }
 
   prove side.encloses(points + [side.to])
-  prove every earlier in sides { earlier.encloses(points + [side.to]) }
 }
