@@ -21,6 +21,9 @@ SPEC.md is a short brief, so these were decided without the owner.
 4. If I ask inside the tested region, I'm never refused.
 5. The nearest point that I'm offered is one that the server will answer at.
 6. A batch gets one answer for each question, in the order that I asked.
+7. The slopes that I get are those of the three tests that are cited. A measured point has them
+   unless it has only gaps around it.
+8. A reply always fits in one datagram.
 
 ## Other rules
 - Distance, for choosing triangles and the nearest point, measures load and angle each as a share of

@@ -61,26 +61,58 @@ reply comes. Asking changes nothing.
 
 ## What's proved
 
-For any tests that were loaded, and any question that was read:
+For any tests that were loaded, and any question:
 
-- A question at a measured point gets exactly that test, and no other point is called measured.
+- A question at a measured point gets exactly that test, and no other point is called measured. It
+  has slopes if, and only if, it's a corner of a triangle that isn't a gap, and then it cites one.
 - A blend cites three real tests that surround the point and are within the span limits of each
   other. Its force is their weighted average to the nearest millionth, and is never below or above
   all three.
-- A point is flagged as outside if, and only if, it's neither a measured point nor in one of the
-  server's triangles. None of those triangles is a gap.
-- The point that's offered instead is never itself outside. (Each rounded candidate is checked on
-  every call, and a corner stands in if none passes.)
-- The list of answers has one for each question, in the same order, and each is what that question
-  would get alone.
+- The slopes are those of the plane through the three cited tests: exact fractions, whose top and
+  bottom are then divided as floats. Within a triangle, the fractions lead from any blend to any
+  other, to within a millionth.
+- A point is flagged as outside if, and only if, it's neither a measured point nor in a triangle
+  that's within the span limits. The server keeps every such triangle that the triangulation gives.
+- A point that's beyond all the tests is always flagged. One that's between them is only flagged if
+  it's in a triangle that's too long, which rests on the check for holes below.
+- Each span limit is its flag's value, or else three times the median triangle's span.
+- The point that's offered instead is never itself outside.
+
+From the file to the socket:
+
+- Each row that the CSV reader gives becomes a test, with exactly its name and numbers, or else the
+  server doesn't start.
+- The reply to a request of up to 256 questions has its tag, and then one line for each question, in
+  the same order. Each line is that question's own answer, as in the table above, with forces and
+  points written exactly. A line is `invalid` just when its question isn't two numbers in range.
+- Every reply is under 48,000 bytes, and so fits in one datagram.
+- Working out a reply always ends. It can't panic, unless it runs out of stack or the check on a
+  slope's text fails.
+- Each request that's handled gets that reply, sent once and to its own sender. The server sends no
+  other datagram.
+
+The proofs assume the claims of Stet's libraries, and that memory and time don't run out. They stop
+at the socket, where a datagram can still be lost.
+
+These are checked at run time, and the proofs rely on the checks:
+
+- **The triangles have no hole.** The triangulation isn't proved, so the server checks as it starts
+  that each side is shared or on the tests' outline, and stops if one isn't. It's proved that
+  triangles which pass cover everything between the tests.
+- **A slope's text is one word of at most 16 bytes.** That's checked each time that one is written.
+- **An offered point is still inside after rounding.** Each candidate is checked on every call, and
+  a corner stands in if none passes.
 
 These are only tested:
 
-- Reading the CSV file and the request, and writing the answers as text.
-- That the triangles are the Delaunay ones, and cover everything between the tests but the gaps.
-- The default span limits, and the slopes.
+- That the triangles are the Delaunay ones, so that they don't overlap and have tests only at their
+  corners. This decides which tests a blend cites, and where the gaps fall.
 - That the offered point is the nearest.
-- That the server doesn't panic. Overflow and indexes are checked at run time.
+- How close a slope's nine digits are to its exact fraction.
+- Splitting the CSV file into rows and columns, and reading the flags.
+- That a valid table is accepted, and passes the check for holes. While it loads, overflow and
+  indexes are checked at run time.
+- That the server goes on taking requests until it's told to stop.
 
 test/real_server.py compares the built server with exact fractions, and runs tables of 100,000
-tests. Those take about a second and 160 MB to load, and a question in a batch then takes about 5 µs.
+tests. Those take about a second and 165 MB to load, and a question in a batch then takes about 5 µs.
