@@ -45,6 +45,9 @@ pub fn parse(text: Str) -> Map<Point, Test> {
 
   claim if succeeds { last csv.Reader.next returned false }
   claim if succeeds { result.size == parse_row.calls.size }
+
+  // Only the header's read and the last one make no test, so no row is passed over.
+  claim if succeeds { csv.Reader.next.calls.size <= result.size + 2 }
   claim if succeeds {
     every parse_row(_) returned test { result.get(test.point) == test }
   }
