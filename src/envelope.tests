@@ -215,3 +215,26 @@ test "tests that are nearly in line, over the whole range, leave no hole" (
   envelope = envelope_of(tests, Overrides { load: 200_000_000 * unit, angle: 720 * unit })
   for test in tests { expect envelope.answer(test.point) is :measured(_, some(_)) }
 }
+
+// The demo's heaviest tests. The last three were meant to share a load, so they make a sliver.
+fn heavy_tests() -> List<Test> {
+  [
+    test_at(100_100, 0, 0),
+    test_at(99_790, 20, 19_087),
+    test_at(100_250, 40, 34_821),
+    test_at(110_290, 0, 0),
+    test_at(110_030, 20, 19_167),
+    test_at(109_940, 40, 35_312),
+  ]
+}
+
+test "a sliver doesn't give the slopes at a corner or a side that it shares" {
+  envelope = envelope_of(heavy_tests())
+  for point in [at(109_940, 40), at(109_985, 30)] {
+    (:measured(_, some(triangle)) | :blended(_, triangle)) =
+      envelope.answer(point) else panic("it's in a triangle")
+
+    // From one load to the next the force gains 491, where the sliver's slope is -17.8.
+    expect 0.04 < triangle.slopes().per_load < 0.06
+  }
+}
