@@ -148,6 +148,19 @@ pub fn Envelope.answer(self, point: Point) -> Answer {
       and triangle.is_within_forces(force)
   }
 
+  // Where triangles meet, the largest is cited, so a sliver never gives slopes that another could.
+  claim if result is :measured(test, some(cited)) {
+    every other in @triangles {
+      if @limits.allow(other) and other.tests().has(test) { other.area() <= cited.area() }
+    }
+  }
+
+  claim if result is :blended(_, cited) {
+    every other in @triangles {
+      if @limits.allow(other) and other.holds(point) { other.area() <= cited.area() }
+    }
+  }
+
   // Just the points outside the tested region are flagged, and they're offered one that's inside.
   claim (result is :outside(_)) == not @is_tested(point)
   claim if result is :outside(nearest) { @is_tested(nearest) }

@@ -238,3 +238,19 @@ test "a sliver doesn't give the slopes at a corner or a side that it shares" {
     expect 0.04 < triangle.slopes().per_load < 0.06
   }
 }
+
+// The force rises by 2 for each unit of load, and curves with the angle.
+test "when the rig misses its loads a little, each test still has the tire's slope by load" (
+  misses: [Small; 20],
+) {
+  tests = List.filled_by(misses.size, i => {
+    (load, angle) = (1000 * (i / 5) + 5 * misses[i], 2 * (i % 5))
+    test_at(load, angle, 2 * load + 100 * angle * (16 - angle))
+  })
+
+  envelope = envelope_of(tests)
+  for test in tests {
+    :measured(_, some(triangle)) = envelope.answer(test.point) else panic("the grid has no gaps")
+    expect triangle.slopes().per_load == 2.0
+  }
+}

@@ -18,6 +18,10 @@ pub fn Triangle.bounds(self) -> Bounds {
   Bounds.of_point(@a.point).including(@b.point).including(@c.point)
 }
 
+// Doubled, as in `signed_area`. The slopes are divided by it, so a sliver magnifies any noise or
+// curve in the force.
+pub fn Triangle.area(self) -> i128 { signed_area(@a.point, @b.point, @c.point) }
+
 pub fn Triangle.weights(self, point: Point) -> Weights {
   Weights {
     a: signed_area(point, @b.point, @c.point),
