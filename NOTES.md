@@ -31,7 +31,8 @@ SPEC.md is a short brief, so these were decided without the owner.
 - The nearest point is rounded into the tested region. Beside a triangle that's thinner than a
   millionth, it may be a corner of that triangle and not the very nearest place.
 - A triangle includes its sides, so the edge of a gap is answered if a kept triangle shares it.
-- On a side or a corner that triangles share, the slopes are those of one of them, always the same.
+- On a side or a corner that triangles share, the slopes are those of the largest that isn't a gap.
+  A tie always goes the same way.
 - The order of the file's rows changes no answer.
 - A blend that falls halfway between millionths rounds to the even one. Slopes have nine significant
   digits, and may have an exponent.

@@ -71,6 +71,7 @@ For any tests that were loaded, and any question:
 - The slopes are those of the plane through the three cited tests: exact fractions, whose top and
   bottom are then divided as floats. Within a triangle, the fractions lead from any blend to any
   other, to within a millionth.
+- On a side or a corner that triangles share, the largest that isn't a gap is the one that's cited.
 - A point is flagged as outside if, and only if, it's neither a measured point nor in a triangle
   that's within the span limits. The server keeps every such triangle that the triangulation gives.
 - A point that's beyond all the tests is always flagged. One that's between them is only flagged if

@@ -105,12 +105,12 @@ pub fn Place.matches(self, triangle: Triangle, point: Point) -> Bool {
   }
 }
 
-// On a side or a corner that triangles share, this returns the same one of them every time.
+// On a side or a corner that triangles share, this returns the largest of them.
 pub fn Region.triangle_at(self, point: Point, place: Place = :anywhere) -> Triangle? {
   claim if result is some(found) { @has(:triangle(found)) and place.matches(found, point) }
-  claim if result is none {
-    every triangle: Triangle {
-      not (@has(:triangle(triangle)) and place.matches(triangle, point))
+  claim every triangle: Triangle {
+    if @has(:triangle(triangle)) and place.matches(triangle, point) {
+      result is some(found) and triangle.area() <= found.area()
     }
   }
 
@@ -123,13 +123,36 @@ pub fn Region.triangle_at(self, point: Point, place: Place = :anywhere) -> Trian
   if not @bounds.holds(point) { return none }
   match @content {
     :leaf(pieces) => {
-      for piece in pieces {
-        if piece is :triangle(triangle) and place.matches(triangle, point) { return triangle }
+      var largest: Triangle? = none
+      for at, piece in pieces {
+        invariant if largest is some(found) {
+          pieces.has(:triangle(found)) and place.matches(found, point)
+        }
+
+        invariant every done in pieces[..at] {
+          if done is :triangle(triangle) and place.matches(triangle, point) {
+            largest is some(found) and triangle.area() <= found.area()
+          }
+        }
+
+        if piece is :triangle(triangle) and place.matches(triangle, point) {
+          largest = larger(largest, triangle)
+        }
       }
 
-      none
+      largest
     }
-    :halves(lower, upper) => lower.triangle_at(point, place) else upper.triangle_at(point, place)
+    :halves(lower, upper) =>
+      larger(lower.triangle_at(point, place), upper.triangle_at(point, place))
+  }
+}
+
+// A tie goes to `first`.
+fn larger(take first: Triangle?, take second: Triangle?) -> Triangle? {
+  if first is some(one) and not (second is some(other) and other.area() > one.area()) {
+    first
+  } else {
+    second
   }
 }
 

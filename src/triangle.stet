@@ -173,7 +173,7 @@ pub fn Triangle.gradient(self) -> Gradient {
   Gradient {
     per_load: rise_to_b * (c.angle - a.angle) - rise_to_c * (b.angle - a.angle),
     per_angle: rise_to_c * (b.load - a.load) - rise_to_b * (c.load - a.load),
-    divisor: signed_area(a, b, c),
+    divisor: @area(),
   }
 }
 
