@@ -68,6 +68,19 @@ test "the server doesn't start with a bad table or a bad limit" {
   )
 }
 
+test "a table loads though another column isn't UTF-8" {
+  // Excel on Windows saves a degree sign as this one byte.
+  table_bytes = concat(["test,load,angle,force,", [0xb0], "C\na,10,0,0,\nb,20,0,50,\nc,10,4,100,"])
+  scenarios.run(
+    main,
+    settings: ["--tests", "tires.csv", "--port", "8090"],
+    files: [("tires.csv", table_bytes)],
+    () => {
+      expect send("simulator", "ask 1\n12 1\n") == "answers 1\nblended 35 5 25 a b c\n"
+    },
+  )
+}
+
 test "a full batch of long answers arrives whole" {
   names = ["a", "b", "c"].map(letter => letter.repeat(32))
   long_table = """

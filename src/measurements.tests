@@ -57,3 +57,8 @@ test "a table reads back as the tests that it was written from" (rows: List<(Poi
 
   expect parse("{header}{lines.join("")}") == tests
 }
+
+test "other columns may share a name" {
+  expect parse("test,load,unit,angle,unit,force,Unit\na,1,kN,2,deg,3,kN\n")
+    == parse("{header}a,1,2,3\n")
+}
