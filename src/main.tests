@@ -81,6 +81,38 @@ test "a table loads though another column isn't UTF-8" {
   )
 }
 
+// A column that the server has no use for, which the table has at each of these places.
+data OtherColumn { name: List<u8>, cell: List<u8>, places: List<u8> }
+  where not ["test", "load", "angle", "force"].any(used => name.trim().equals_no_case_ascii(used))
+
+fn quoted(cell: [u8]) -> List<u8> { concat(["\"", cell.replace("\"", "\"\""), "\""]) }
+
+fn table_with(others: [OtherColumn]) -> List<u8> {
+  var rows = table_text.lines().map(line => line.split(',').map(cell => copy cell.bytes))
+  for other in others {
+    for place in other.places {
+      for i, edit row in rows {
+        row.insert(place % (row.size + 1), quoted(if i == 0 { other.name } else { other.cell }))
+      }
+    }
+  }
+
+  rows.map(row => row.join(",")).join("\n")
+}
+
+test "other columns change nothing, wherever they are and whatever they hold" (
+  others: List<OtherColumn>,
+) {
+  scenarios.run(
+    main,
+    settings: ["--tests", "tires.csv", "--port", "8090"],
+    files: [("tires.csv", table_with(others))],
+    () => {
+      expect send("simulator", "ask 1\n12 1\n") == "answers 1\nblended 35 5 25 a b c\n"
+    },
+  )
+}
+
 test "a full batch of long answers arrives whole" {
   names = ["a", "b", "c"].map(letter => letter.repeat(32))
   long_table = """
