@@ -40,7 +40,9 @@ SPEC.md is a short brief, so these were decided without the owner.
 - A number with more than six places is refused and not rounded, since rounding could move a point
   into the tested region.
 - A blank line in a request is a question, and gets `invalid`. Lines may end in LF or CR LF.
-- Column names may be in any order and any case. Other columns, and spaces around cells, are ignored.
+- Column names may be in any order and any case. Other columns are ignored, even if they share a name
+  or aren't UTF-8. A file in UTF-16 is refused, and so is a row with too few or too many cells.
+- Spaces around a cell are ignored, but a cell in quotes can't have any outside them.
 - The file is read once, at the start.
 - A request that takes over 10 s of CPU time gets no reply. The slowest known is a full batch at the
   center of a ring of tests, which takes 8 s if the ring has 100,000.

@@ -95,7 +95,10 @@ fn load_envelope(options: Options) -> Envelope {
     any measurements.parse(_) returned tests { identical(result.tests, tests) }
   }
 
-  claim before measurements.parse(text) { last io.read_text returned contents and contents == text }
+  claim before measurements.parse(text) {
+    last io.read returned contents and contents.utf8_lossy() == text
+  }
+
   claim before Envelope.new(_, given) {
     given.load == options.max_load_span?.units and given.angle == options.max_angle_span?.units
   }
@@ -103,7 +106,8 @@ fn load_envelope(options: Options) -> Envelope {
   claim if succeeds and options.max_load_span is some(span) { result.limits.load == span.units }
   claim if succeeds and options.max_angle_span is some(span) { result.limits.angle == span.units }
 
-  tests = measurements.parse(io.read_text(options.tests.path()))
+  // The columns that are used have to be ASCII, so the encoding of the others doesn't matter.
+  tests = measurements.parse(io.read(options.tests.path()).utf8_lossy())
   overrides = Overrides { load: options.max_load_span?.units, angle: options.max_angle_span?.units }
   Envelope(tests, overrides)
 }

@@ -12,6 +12,7 @@ pub data Test { name: Name, point: Point, force: Force }
 
 pub type Problem =
   | missing_column(column: Text)
+  | repeated_column(column: Text)
   | bad_name(line: Int)
   | bad_number(line: Int, column: Text)
   | repeated_name(line: Int, name: Text)
@@ -21,6 +22,7 @@ pub Problem is Shown {
   fn text(self) -> LogLine {
     match self {
       :missing_column(column) => "there's no column named {column}"
+      :repeated_column(column) => "there's more than one column named {column}"
       :bad_name(line) =>
         "line {line}: a test's name must be 1 to 32 ASCII characters, with no spaces"
       :bad_number(line, column) =>
@@ -39,7 +41,7 @@ pub fn parse(text: Str) -> Map<Point, Test> {
   }
 
   // Each row after the header becomes a test, and none is lost or replaced.
-  claim after csv.named_reader returned _ {
+  claim after read_header returned _ {
     after csv.Reader.next returned true { parse_row called }
   }
 
@@ -49,15 +51,20 @@ pub fn parse(text: Str) -> Map<Point, Test> {
   // Only the header's read and the last one make no test, so no row is passed over.
   claim if succeeds { csv.Reader.next.calls.size <= result.size + 2 }
   claim if succeeds {
-    every parse_row(_) returned test { result.get(test.point) == test }
+    every parse_row(_, _) returned test { result.get(test.point) == test }
   }
 
-  var rows = csv.named_reader(text, ',')
-  rows.rename_columns(column => column.trim().lower_ascii())
+  claim before parse_row(used, _) { last read_header returned header and header == used }
+
+  // csv.named_reader would refuse a name that's repeated among the other columns.
+  var rows = csv.reader(text, ',')
+  header = read_header(edit rows)
 
   var tests = Map<Point, Test>(), names = Set<Text>()
   while rows.next() {
-    test = parse_row(rows)
+    invariant csv.Reader.next.calls.size == tests.size + 1
+
+    test = parse_row(header, rows)
     if not names.add(test.name) { fail Problem.repeated_name(rows.line, test.name) }
     if tests.get(test.point) is some(earlier) {
       fail Problem.repeated_point(rows.line, test.name, earlier.name)
@@ -69,30 +76,47 @@ pub fn parse(text: Str) -> Map<Point, Test> {
   tests
 }
 
-fn parse_row(row: csv.Reader) -> Test {
+fn read_header(edit rows: csv.Reader) -> List<Text> {
+  claim csv.Reader.next.calls.size == 1
+
+  if not rows.next() { return [] }
+  rows.row.map(column => column.trim().lower_ascii())
+}
+
+fn parse_row(header: [Text], row: csv.Reader) -> Test {
   claim if succeeds {
-    row.get("test") is some(name)
-      and result.name == name.trim()
-      and has_number(row, "load", result.point.load)
-      and has_number(row, "angle", result.point.angle)
-      and has_number(row, "force", result.force)
+    row.row.size == header.size
+      and header.find("test") is some(at)
+      and result.name == row.row[at].trim()
+      and has_number(header, row.row, "load", result.point.load)
+      and has_number(header, row.row, "angle", result.point.angle)
+      and has_number(header, row.row, "force", result.force)
   }
 
-  name = Name.of(cell(row, "test")) else fail Problem.bad_name(row.line)
-  load = Load.of(number(row, "load")) else fail Problem.bad_number(row.line, "load")
-  angle = Angle.of(number(row, "angle")) else fail Problem.bad_number(row.line, "angle")
-  force = Force.of(number(row, "force")) else fail Problem.bad_number(row.line, "force")
+  if row.row.size != header.size {
+    fail csv.ParseError { line: row.line, kind: :wrong_cell_count }
+  }
+
+  name = Name.of(cell(header, row, "test")) else fail Problem.bad_name(row.line)
+  load = Load.of(number(header, row, "load")) else fail Problem.bad_number(row.line, "load")
+  angle = Angle.of(number(header, row, "angle")) else fail Problem.bad_number(row.line, "angle")
+  force = Force.of(number(header, row, "force")) else fail Problem.bad_number(row.line, "force")
   Test { name, point: Point { load, angle }, force }
 }
 
-spec fn has_number(row: csv.Reader, column: Str, millionths: Int) -> Bool {
-  row.get(column) is some(text) and decimal.read(text.trim(), 6) == millionths
+spec fn has_number(header: [Text], cells: [Text], column: Str, millionths: Int) -> Bool {
+  header.count(name => name == column) == 1
+    and header.find(column) is some(at)
+    and at < cells.size
+    and decimal.read(cells[at].trim(), 6) == millionths
 }
 
-fn cell(row: csv.Reader, column: Str) -> Text {
-  (row.get(column) else fail Problem.missing_column(column)).trim()
+fn cell(header: [Text], row: csv.Reader, column: Str) -> Text {
+  at = header.find(column) else fail Problem.missing_column(column)
+  if header.count(name => name == column) > 1 { fail Problem.repeated_column(column) }
+  row.row[at].trim()
 }
 
-fn number(row: csv.Reader, column: Str) -> Int {
-  decimal.read(cell(row, column), places) else fail Problem.bad_number(row.line, column)
+fn number(header: [Text], row: csv.Reader, column: Str) -> Int {
+  decimal.read(cell(header, row, column), places) else fail Problem.bad_number(row.line, column)
 }

@@ -42,6 +42,15 @@ test "an ambiguous or incomplete table is refused" {
     == "line 3: test b has the same load and angle as test a"
   expect complaint("test,load,force\na,1,2\n") == "there's no column named angle"
   expect parse("{header}a,1,2\n") fails csv.ParseError { line: 2, kind: :wrong_cell_count }
+
+  // A decimal comma would otherwise move each number after it into the wrong column.
+  expect parse("{header}a,1,2,5,3\n") fails csv.ParseError { line: 2, kind: :wrong_cell_count }
+}
+
+test "a column that's used can't be there twice" {
+  column = each("test", "load", "angle", "force")
+  expect complaint("test,load,angle,force, {column.upper_ascii()}\na,1,2,3,4\n")
+    == "there's more than one column named {column}"
 }
 
 test "a table reads back as the tests that it was written from" (rows: List<(Point, Force)>) {
