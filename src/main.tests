@@ -1,5 +1,7 @@
 // These tests run the real main on a simulated network and clock.
-import server/scenarios { checkpoint, run_command, send_sigterm, udp_connect_to, write_bytes }
+import server/scenarios {
+  checkpoint, run_command, send_sigterm, server_log, udp_connect_to, write_bytes,
+}
 
 with scenarios
 
@@ -42,6 +44,14 @@ test "a flag decides what counts as a gap" {
   )
   with_server([flag, span], () => {
     expect send("simulator", "ask 1\n12 1\n") == "answers 1\n{reply}\n"
+  })
+}
+
+test "the log says how many triangles are gaps, and by what limits" {
+  with_server(["--max-load-span", "2.5"], () => {
+    log = server_log(0).join("\n")
+    expect log.contains("tests: 3, triangles: 0, gaps: 1")
+    expect log.contains("a gap spans more than 2.5 in load or 12 in angle")
   })
 }
 
