@@ -82,7 +82,7 @@ For any tests that were loaded, and any question:
 From the file to the socket:
 
 - Each row that the CSV reader gives becomes a test, with exactly its name and numbers, or else the
-  server doesn't start.
+  server doesn't start. No two tests have the same name.
 - The reply to a request of up to 256 questions has its tag, and then one line for each question, in
   the same order. Each line is that question's own answer, as in the table above, with forces and
   points written exactly. A line is `invalid` just when its question isn't two numbers in range.

@@ -39,7 +39,8 @@ claim never uses Udp.send
 data Datagram { sender: net.Peer, bytes: List<u8> }
 
 fn next_datagram(socket: net.Socket) -> tasks.Next<Datagram> {
-  // Whatever arrives is passed on as it came.
+  // Whatever arrives is passed on as it came. A datagram over `most` would be dropped unseen.
+  claim before Udp.receive(_, _, most) { most >= 65_507 }
   claim Udp.receive.calls.size == 1
   claim every Udp.receive(_, bytes, _) returned received {
     if received is :ok(_, sender) {
@@ -82,7 +83,7 @@ fn serve(socket: net.Socket, envelope: Envelope) -> Bool {
     limits: tasks.request_limits,
     () => next_datagram(socket),
     datagram => {
-      claim handle_datagram(datagram: datagram) called
+      claim handle_datagram(datagram: datagram) called and handle_datagram.calls.size == 1
 
       handle_datagram(socket, envelope, datagram)
     },

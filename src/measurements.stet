@@ -40,6 +40,15 @@ pub fn parse(text: Str) -> Map<Point, Test> {
     every point, test in result { test.point == point }
   }
 
+  // A reply cites tests by name, so a name means only one.
+  claim if succeeds {
+    every _, one in result {
+      every _, other in result {
+        if one.name == other.name { one == other }
+      }
+    }
+  }
+
   // Each row after the header becomes a test, and none is lost or replaced.
   claim after read_header returned _ {
     after csv.Reader.next returned true { parse_row called }
@@ -63,6 +72,7 @@ pub fn parse(text: Str) -> Map<Point, Test> {
   var tests = Map<Point, Test>(), names = Set<Text>()
   while rows.next() {
     invariant csv.Reader.next.calls.size == tests.size + 1
+    invariant every _, earlier in tests { names.has(earlier.name) }
 
     test = parse_row(header, rows)
     if not names.add(test.name) { fail Problem.repeated_name(rows.line, test.name) }
