@@ -39,6 +39,7 @@ fn chain_under(sorted: [Point]) -> List<Side> {
   var sides = List<Side>()
   if sorted.is_empty() { return sides }
   for at in 1..sorted.size {
+    // The sides so far pass under all the points so far.
     invariant is_chain(sides, sorted[..at], sorted[at - 1])
 
     point = sorted[at]

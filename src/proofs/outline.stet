@@ -52,6 +52,7 @@ proof fn cut_corner(last: Side, next: Point, points: [Point]) {
   require signed_area(last.from, last.to, next) < 0
   claim encloses_onward(Side { from: last.from, to: next }, points)
 
+  // From the new side, `last` is a turn to the left, and each point is a further one.
   prove every point in points {
     if rank(point) >= rank(last.from) { signed_area(last.from, next, point) >= 0 }
   } by {
