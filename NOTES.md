@@ -5,14 +5,30 @@ SPEC.md is a short brief, so these were decided without the owner.
 
 1. **How long is "very long"?** A triangle is a gap if its tests are too far apart in load or in
    angle. By default that's more than three times the spread of the median triangle, and the
-   operator can set either limit. The default can't know how fast a real tire's force changes.
+   operator can set either limit. The default can't know how fast a real tire's force changes, and
+   it goes wrong on two ordinary test plans. **Should both flags be required instead?**
+   - With one sweep in load and one in angle, every triangle is long, so none is a gap. On a made-up
+     tire with 63 such tests, a point far from them all is `blended` as 3,263, and should be 26,359.
+   - With three repeats of each point, or dense sweeps whose load wobbles, most triangles are tiny.
+     Over 95% of the space between the sweeps is then flagged.
 2. **What do repeated tests mean?** Two tests at one load and angle can't both be returned exactly,
    and their average isn't a measurement. The server refuses the file, and names both.
 3. **Does the simulator run on the same machine?** It's assumed to. Replies are larger than requests
    and a UDP sender's address can be forged, so the server listens only on 127.0.0.1.
 4. **Should thin triangles be gaps too?** Only long ones are. Three nearby tests at almost the same
-   load make a thin triangle, whose force is in range but whose slope by load is mostly the rig's
-   noise. Refusing those would leave holes along each sweep, just where a simulator asks most.
+   load make a thin triangle, whose force is in range but whose slope by load means little, even if
+   the rig has no noise. In the demo, `19863 3` gets a slope of 9.9, where the tire's is about 0.4.
+   Refusing those would leave holes along each sweep, just where a simulator asks most. They could
+   also give the force and `-` for its slopes. Either way needs a limit on thinness.
+5. **Should a file that may be damaged be refused?** It's taken as CSV reads it. If it's cut short
+   in its last number, what's left is served as measured. Two notes that are just `"` swallow the
+   rows from one to the other. Refusing a file with no final line break, or with one inside a cell,
+   would catch those, and would also refuse some good files.
+6. **Should a reply that the system won't send be logged?** It's dropped as if lost on the way, so
+   if that kept happening, the client would retry with no sign of why.
+7. **Do large tables have to be fast in every shape?** Each request holds up the others. With 100,000
+   tests in a ring or an L, a full batch can take 4 to 8 s. Scattered tests, grids and parallel
+   sweeps take microseconds for each question.
 
 ## Rules that must always hold
 1. If I ask at a point that was measured, I get exactly that measurement.
@@ -29,7 +45,8 @@ SPEC.md is a short brief, so these were decided without the owner.
 - Distance, for choosing triangles and the nearest point, measures load and angle each as a share of
   its tested range.
 - The nearest point is rounded into the tested region. Beside a triangle that's thinner than a
-  millionth, it may be a corner of that triangle and not the very nearest place.
+  millionth, it may be a corner of that triangle, and so half a step between tests from the very
+  nearest place.
 - A triangle includes its sides, so the edge of a gap is answered if a kept triangle shares it.
 - On a side or a corner that triangles share, the slopes are those of the largest that isn't a gap.
   A tie always goes the same way.
@@ -44,5 +61,5 @@ SPEC.md is a short brief, so these were decided without the owner.
   or aren't UTF-8. A file in UTF-16 is refused, and so is a row with too few or too many cells.
 - Spaces around a cell are ignored, but a cell in quotes can't have any outside them.
 - The file is read once, at the start.
-- A request that takes over 10 s of CPU time gets no reply. The slowest known is a full batch at the
-  center of a ring of tests, which takes 8 s if the ring has 100,000.
+- A request that takes over 10 s of CPU time gets no reply, as a full batch does at the center of a
+  ring of 300,000 tests. Sending it again won't help, but a smaller batch will.

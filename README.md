@@ -39,7 +39,12 @@ them with `%.6f`. A load or a force is within ±100,000,000, and an angle within
 
 **A gap** is a triangle whose loads differ by more than `--max-load-span`, or whose angles differ by
 more than `--max-angle-span`. Each defaults to three times the median triangle's span, and the
-server logs both as it starts. Set them if you know how far your tire's data can be trusted.
+server logs both as it starts. The defaults suit an even grid or scatter, so **set both for any other
+test plan.** With one sweep in load and one in angle they find no gaps, and blend across all that's
+untested between the two. With repeated or densely sampled tests they flag nearly everything.
+
+**Slopes** can be far off inside a thin triangle, such as three tests at almost the same load make.
+Nothing flags that, but the reply names the tests.
 
 ## The protocol
 
@@ -116,4 +121,5 @@ These are only tested:
 - That the server goes on taking requests until it's told to stop.
 
 test/real_server.py compares the built server with exact fractions, and runs tables of 100,000
-tests. Those take about a second and 165 MB to load, and a question in a batch then takes about 5 µs.
+tests. Those take about a second and 165 MB to load. A question in a batch then takes about 5 µs,
+but up to 30 ms if the tests form a ring or an L.
