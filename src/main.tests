@@ -1,6 +1,6 @@
 // These tests run the real main on a simulated network and clock.
 import server/scenarios {
-  checkpoint, run_command, send_sigterm, server_log, udp_connect_to, write_bytes,
+  checkpoint, run_command, send_sigterm, server_log, start_command, udp_connect_to, write_bytes,
 }
 
 with scenarios
@@ -74,6 +74,45 @@ test "the server doesn't start with a bad table or a bad limit" {
       outcome = run_command("--port 8090 {arguments}")
       expect outcome.exit_code == 2 and outcome.stdout == ""
       expect outcome.stderr.contains(complaint)
+    },
+  )
+}
+
+// One sweep in load and one in angle, with nothing tested between them.
+const l_table = """
+  test,load,angle,force
+  A,10000,0,0
+  B,20000,0,0
+  C,30000,0,0
+  D,40000,0,0
+  E,10000,4,6000
+  F,10000,8,8000
+  G,10000,12,8500
+  """
+
+test "the server doesn't start without both limits, and names one that's missing" {
+  (flags, missing) = each(
+    ("--max-load-span 15000", "--max-angle-span"),
+    ("--max-angle-span 5", "--max-load-span"),
+    ("", "--max-load-span"),
+  )
+  scenarios.run(main, autostart: false, files: [("tires.csv", l_table)], () => {
+    process = start_command("--tests tires.csv --port 8090 {flags}")
+    expect process.wait_for_exit(1s) == 2
+    expect process.stdout() == "" and process.stderr().contains(missing)
+  })
+}
+
+test "nothing is blended between a sweep in load and a sweep in angle" {
+  scenarios.run(
+    main,
+    settings: [
+      "--tests", "tires.csv", "--port", "8090", "--max-load-span", "15000", "--max-angle-span", "5",
+    ],
+    files: [("tires.csv", l_table)],
+    () => {
+      expect send("simulator", "ask 1\n24000 5\n12000 1\n40000 0\n")
+        == "answers 1\noutside 15750 1.7\nblended 1500 0 1500 A B E\nmeasured 0 - - D\n"
     },
   )
 }
