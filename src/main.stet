@@ -33,6 +33,14 @@ claim before handle_datagram(_, envelope, datagram) {
     and any next_datagram(_) returned :ok(received) { received == datagram }
 }
 
+// The limits that it answers by are the two on the command line, so neither is ever guessed.
+claim before handle_datagram(_, envelope, _) {
+  any cli.read<Options>(_) returned given {
+    given.max_load_span?.units == envelope.limits.load
+      and given.max_angle_span?.units == envelope.limits.angle
+  }
+}
+
 claim never uses Udp.reply except [handle_datagram]
 claim never uses Udp.send
 
