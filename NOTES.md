@@ -3,14 +3,6 @@
 ## Open questions
 SPEC.md is a short brief, so these were decided without the owner.
 
-1. **How long is "very long"?** A triangle is a gap if its tests are too far apart in load or in
-   angle. By default that's more than three times the spread of the median triangle, and the
-   operator can set either limit. The default can't know how fast a real tire's force changes, and
-   it goes wrong on two ordinary test plans. **Should both flags be required instead?**
-   - With one sweep in load and one in angle, every triangle is long, so none is a gap. On a made-up
-     tire with 63 such tests, a point far from them all is `blended` as 3,263, and should be 26,359.
-   - With three repeats of each point, or dense sweeps whose load wobbles, most triangles are tiny.
-     Over 95% of the space between the sweeps is then flagged.
 2. **What do repeated tests mean?** Two tests at one load and angle can't both be returned exactly,
    and their average isn't a measurement. The server refuses the file, and names both.
 3. **Does the simulator run on the same machine?** It's assumed to. Replies are larger than requests
@@ -40,6 +32,7 @@ SPEC.md is a short brief, so these were decided without the owner.
 7. The slopes that I get are those of the three tests that are cited. A measured point has them
    unless it has only gaps around it.
 8. A reply always fits in one datagram.
+9. I never get a blend of tests that are further apart than the limits that I gave.
 
 ## Other rules
 - Distance, for choosing triangles and the nearest point, measures load and angle each as a share of
@@ -53,7 +46,6 @@ SPEC.md is a short brief, so these were decided without the owner.
 - The order of the file's rows changes no answer.
 - A blend that falls halfway between millionths rounds to the even one. Slopes have nine significant
   digits, and may have an exponent.
-- Of two middle spans, the median is the lower.
 - A number with more than six places is refused and not rounded, since rounding could move a point
   into the tested region.
 - A blank line in a request is a question, and gets `invalid`. Lines may end in LF or CR LF.

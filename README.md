@@ -8,7 +8,7 @@ point that it could answer at.
 ## Running it
 
     stet build
-    tmp/main --tests demo/tires.csv --port 7400
+    tmp/main --tests demo/tires.csv --port 7400 --max-load-span 15000 --max-angle-span 5
 
 It listens on 127.0.0.1 until it gets SIGTERM, and exits with 2 if it can't start. From another
 terminal:
@@ -38,10 +38,19 @@ and the points can't all be on one line.
 them with `%.6f`. A load or a force is within ±100,000,000, and an angle within ±360.
 
 **A gap** is a triangle whose loads differ by more than `--max-load-span`, or whose angles differ by
-more than `--max-angle-span`. Each defaults to three times the median triangle's span, and the
-server logs both as it starts. The defaults suit an even grid or scatter, so **set both for any other
-test plan.** With one sweep in load and one in angle they find no gaps, and blend across all that's
-untested between the two. With repeated or densely sampled tests they flag nearly everything.
+more than `--max-angle-span`. Both flags are required, since the file can't say how far it's safe to
+blend. Choose each from your test plan:
+
+- Take the largest step between neighboring targets that you'd blend across, and add enough to cover
+  how far the rig misses them. A quarter to a half of the step usually does. Repeats of one target
+  aren't a step.
+- Stay below the width of any stretch that you consider untested.
+- If a sweep is sampled densely and the other quantity wobbles, triangles skip samples. So allow
+  several of those small steps, such as 1 in angle for samples 0.1 apart whose load wobbles by 3% of
+  the way to the next sweep.
+
+The demo's loads step by 10,000 and its angles by up to 4, with nothing between loads of 60,000 and
+100,000. So it takes 15000 and 5. The server logs how many triangles are gaps as it starts.
 
 **Slopes** can be far off inside a thin triangle, such as three tests at almost the same load make.
 Nothing flags that, but the reply names the tests.
@@ -81,7 +90,7 @@ For any tests that were loaded, and any question:
   that's within the span limits. The server keeps every such triangle that the triangulation gives.
 - A point that's beyond all the tests is always flagged. One that's between them is only flagged if
   it's in a triangle that's too long, which rests on the check for holes below.
-- Each span limit is its flag's value, or else three times the median triangle's span.
+- The span limits are the values that were read from the two flags.
 - The point that's offered instead is never itself outside.
 
 From the file to the socket:

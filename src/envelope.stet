@@ -1,7 +1,7 @@
 // The tested region, and what the data says about any one point.
 import ./coverage { covers, is_among }
 import ./delaunay
-import ./gaps { Limits, Overrides }
+import ./gaps { Limits }
 import ./measurements { Force, Test }
 import ./plane { Point }
 import ./region { Piece, Region }
@@ -58,9 +58,11 @@ pub NoTriangles is Shown {
   fn text(self) -> LogLine { "there must be at least three tests that aren't on one line" }
 }
 
-pub fn Envelope.new(take tests: Map<Point, Test>, overrides: Overrides = Overrides {}) -> Envelope {
+pub fn Envelope.new(take tests: Map<Point, Test>, limits: Limits) -> Envelope {
   proved require every point, test in tests { test.point == point }
-  claim if succeeds { identical(result.tests, old tests) }
+  claim if succeeds {
+    identical(result.tests, old tests) and result.limits == limits
+  }
 
   // It has all the triangles that `delaunay` finds, and no others.
   claim if succeeds { Scale.of_points(result.tests.keys()) == result.scale }
@@ -68,7 +70,6 @@ pub fn Envelope.new(take tests: Map<Point, Test>, overrides: Overrides = Overrid
     corners_of(result.triangles) == corners
   }
 
-  claim if succeeds { result.limits.are_chosen(result.triangles, overrides) }
   claim if fails
       and Scale.of_points((old tests).keys()) is some(scale)
       and triangulate(old tests, scale) returns corners {
@@ -80,7 +81,6 @@ pub fn Envelope.new(take tests: Map<Point, Test>, overrides: Overrides = Overrid
   if triangles.is_empty() { fail NoTriangles {} }
   if not coverage.is_whole(triangles, Set.of(tests.keys())) { panic("the triangles have a hole") }
 
-  limits = Limits.choose(triangles, overrides)
   kept = triangles.filter(triangle => limits.allow(triangle))
   triangle_count = kept.size
   region = Region(pieces_of(kept, tests), scale)

@@ -1,9 +1,15 @@
 import ./plane { unit }
 import ./samples { Small, at, circle_depth, test_at }
 
-fn envelope_of(tests: [Test], overrides: Overrides = Overrides {}) -> Envelope {
-  Envelope(Map.of(tests, test => (test.point, test)), overrides)
+// No two points are further apart than this.
+const no_gaps = Limits { load: 200_000_000 * unit, angle: 720 * unit }
+
+fn envelope_of(tests: [Test], limits: Limits = no_gaps) -> Envelope {
+  Envelope(Map.of(tests, test => (test.point, test)), limits)
 }
+
+// Among `Small` points, limits like these leave anything from no gaps to nothing but gaps.
+type Span = Int where 1 <= it <= 8
 
 // Tests at each of these loads and angles, whose force is far from linear.
 fn grid(loads: [Int], angles: [Int]) -> List<Test> {
@@ -35,9 +41,11 @@ test "a full grid answers up to its edges, and not a millionth beyond" {
 
 test "a measured point takes its slopes from a triangle that it's a corner of" (
   pairs: List<(Small, Small)>,
+  load_span: Span,
+  angle_span: Span,
 ) {
   tests = pairs.map(((load, angle)) => test_at(load, angle))
-  envelope = envelope_of(tests) catch _ { return }
+  envelope = envelope_of(tests, Limits { load: load_span, angle: angle_span }) catch _ { return }
   for test in tests {
     :measured(found, triangle) = envelope.answer(test.point) else panic("it was measured")
     expect found == test
@@ -48,35 +56,31 @@ test "a measured point takes its slopes from a triangle that it's a corner of" (
   }
 }
 
-test "a stretch that's over three times the usual one is a gap, but its edges aren't" {
-  expect envelope_of(grid([0, 10, 20, 50], [0, 4])).gap_count == 0
+test "a stretch that's over the limit is a gap, but its edges aren't" {
+  limits = Limits { load: 30, angle: 6 }
+  expect envelope_of(grid([0, 10, 20, 50], [0, 4]), limits).gap_count == 0
 
-  by_load = envelope_of(grid([0, 10, 20, 51], [0, 4]))
-  expect by_load.limits == Limits { load: 30, angle: 12 } and by_load.gap_count == 2
+  by_load = envelope_of(grid([0, 10, 20, 51], [0, 4]), limits)
+  expect by_load.gap_count == 2
   expect by_load.answer(at(20, 2)) is :blended(_, _)
   expect by_load.answer(at(21, 2)) == :outside(at(20, 2))
   expect by_load.answer(at(50, 3)) == :outside(at(51, 4))
 
-  by_angle = envelope_of(grid([0, 10], [0, 2, 9, 11]))
+  by_angle = envelope_of(grid([0, 10], [0, 2, 9, 11]), limits)
   expect by_angle.answer(at(5, 3)) == :outside(at(5, 2))
   expect by_angle.answer(at(5, 9)) is :blended(_, _)
 }
 
-test "when half of the triangles are long, the short ones are the usual ones" {
-  expect envelope_of(grid([0, 10, 100], [0, 4])).gap_count == 2
-}
-
-test "the operator's limit replaces the default, for its own axis" {
+test "each limit is for its own axis" {
   tests = grid([0, 10, 20, 51], [0, 4])
-  expect envelope_of(tests, Overrides { load: 31 }).gap_count == 0
-  expect envelope_of(tests, Overrides { load: 30 }).gap_count == 2
-  expect envelope_of(tests, Overrides { angle: 4 }).limits == Limits { load: 30, angle: 4 }
-  expect envelope_of(tests, Overrides { angle: 3 }).gap_count == 6
+  expect envelope_of(tests, Limits { load: 31, angle: 4 }).gap_count == 0
+  expect envelope_of(tests, Limits { load: 30, angle: 4 }).gap_count == 2
+  expect envelope_of(tests, Limits { load: 31, angle: 3 }).gap_count == 6
 }
 
 test "a test with only gaps around it is still returned, with no slopes" {
   stray = test_at(500, 2, 77)
-  envelope = envelope_of(grid([0, 10, 20], [0, 4]) + [stray])
+  envelope = envelope_of(grid([0, 10, 20], [0, 4]) + [stray], Limits { load: 30, angle: 12 })
   expect envelope.answer(stray.point) == :measured(stray, none)
   expect envelope.answer(at(499, 2)) == :outside(stray.point)
 }
@@ -97,8 +101,11 @@ test "the server answers at the nearest point, even where rounding is coarse" (
   pairs: List<(Small, Small)>,
   load: Small,
   angle: Small,
+  load_span: Span,
+  angle_span: Span,
 ) {
-  envelope = envelope_of(pairs.map(((x, y)) => test_at(3 * x, 2 * y))) catch _ { return }
+  limits = Limits { load: 3 * load_span, angle: 2 * angle_span }
+  envelope = envelope_of(pairs.map(((x, y)) => test_at(3 * x, 2 * y)), limits) catch _ { return }
   if envelope.answer(at(4 * load, 3 * angle)) is :outside(nearest) {
     expect envelope.answer(nearest) is not :outside(_)
   }
@@ -108,10 +115,14 @@ test "the order of the tests changes no answer" (
   pairs: List<(Small, Small)>,
   load: Small,
   angle: Small,
+  load_span: Span,
+  angle_span: Span,
 ) {
   tests = pairs.map(((x, y)) => test_at(x, y, x * x * y))
-  forward = envelope_of(tests) catch _ { return }
-  expect forward.answer(at(load, angle)) == envelope_of(tests.reversed()).answer(at(load, angle))
+  limits = Limits { load: load_span, angle: angle_span }
+  forward = envelope_of(tests, limits) catch _ { return }
+  backward = envelope_of(tests.reversed(), limits)
+  expect forward.answer(at(load, angle)) == backward.answer(at(load, angle))
 }
 
 // A model that knows nothing of triangles: a point is beyond the tests if a line through it has
@@ -134,7 +145,7 @@ test "with no gaps, just the points beyond all the tests are flagged" (
   pairs: List<(Small, Small)>,
 ) {
   tests = pairs.map(((load, angle)) => test_at(load, angle))
-  envelope = envelope_of(tests, Overrides { load: 8, angle: 8 }) catch _ { return }
+  envelope = envelope_of(tests, Limits { load: 8, angle: 8 }) catch _ { return }
   for load in -5..=5 {
     for angle in -5..=5 {
       point = at(load, angle)
@@ -186,10 +197,7 @@ test "with gaps, a point is answered just where three neighboring tests are clos
   // Opposite corners make both ranges the same, so that a circle is round.
   tests = ([(-4, -4), (4, 4)] + pairs).map(((load, angle)) => test_at(load, angle))
   limits = Limits { load: 8 - load_span.abs(), angle: 8 - angle_span.abs() }
-  envelope = envelope_of(tests, Overrides { load: limits.load, angle: limits.angle }) catch _ {
-    return
-  }
-
+  envelope = envelope_of(tests, limits) catch _ { return }
   candidates = short_candidates(envelope.tests.keys(), limits)
   for load in -5..=5 {
     for angle in -5..=5 {
@@ -212,7 +220,7 @@ test "tests that are nearly in line, over the whole range, leave no hole" (
     Test { ..test_at(x, y), point: at(x * 24_999_999 * unit + nudge_x, y * 89 * unit + nudge_y) }
   })
 
-  envelope = envelope_of(tests, Overrides { load: 200_000_000 * unit, angle: 720 * unit })
+  envelope = envelope_of(tests)
   for test in tests { expect envelope.answer(test.point) is :measured(_, some(_)) }
 }
 
@@ -248,7 +256,7 @@ test "when the rig misses its loads a little, each test still has the tire's slo
     test_at(load, angle, 2 * load + 100 * angle * (16 - angle))
   })
 
-  envelope = envelope_of(tests)
+  envelope = envelope_of(tests, Limits { load: 3000, angle: 6 })
   for test in tests {
     :measured(_, some(triangle)) = envelope.answer(test.point) else panic("the grid has no gaps")
     expect triangle.slopes().per_load == 2.0

@@ -1,4 +1,4 @@
-// envelope --tests FILE --port PORT [--max-load-span LOAD] [--max-angle-span ANGLE]
+// envelope --tests FILE --port PORT --max-load-span LOAD --max-angle-span ANGLE
 //
 // Answers a landing gear simulator's questions about tire forces, over UDP. It listens only on this
 // machine: replies are larger than requests, so on an open network a forged sender's address could
@@ -9,7 +9,7 @@ import net
 import serving
 import tasks
 import ./envelope { Envelope }
-import ./gaps { Overrides }
+import ./gaps { Limits }
 import ./measurements
 import ./plane { Quantity }
 import ./protocol
@@ -21,10 +21,10 @@ type Span = Quantity where it > 0
 
 // Interpolates between tire tests, and refuses to go beyond them.
 data Options is cli.Cli {
-  tests: cli.File,        // a CSV file with the columns test, load, angle and force
-  port: net.Port,         // the UDP port on 127.0.0.1, or 0 for any free one
-  max_load_span: Span?,   // a triangle whose loads differ by more than this is a gap
-  max_angle_span: Span?,  // a triangle whose angles differ by more than this is a gap
+  tests: cli.File,       // a CSV file with the columns test, load, angle and force
+  port: net.Port,        // the UDP port on 127.0.0.1, or 0 for any free one
+  max_load_span: Span,   // a triangle whose loads differ by more than this is a gap
+  max_angle_span: Span,  // a triangle whose angles differ by more than this is a gap
 }
 
 // Only what arrives is answered, from the table that was loaded, and nothing else is sent.
@@ -36,8 +36,8 @@ claim before handle_datagram(_, envelope, datagram) {
 // The limits that it answers by are the two on the command line, so neither is ever guessed.
 claim before handle_datagram(_, envelope, _) {
   any cli.read<Options>(_) returned given {
-    given.max_load_span?.units == envelope.limits.load
-      and given.max_angle_span?.units == envelope.limits.angle
+    given.max_load_span.units == envelope.limits.load
+      and given.max_angle_span.units == envelope.limits.angle
   }
 }
 
@@ -108,20 +108,15 @@ fn load_envelope(options: Options) -> Envelope {
     last io.read returned contents and contents.utf8_lossy() == text
   }
 
-  claim before Envelope.new(_, given) {
-    given.load == options.max_load_span?.units and given.angle == options.max_angle_span?.units
-  }
-
-  claim if succeeds and options.max_load_span is some(span) { result.limits.load == span.units }
-  claim if succeeds and options.max_angle_span is some(span) { result.limits.angle == span.units }
+  claim if succeeds { result.limits.load == options.max_load_span.units }
+  claim if succeeds { result.limits.angle == options.max_angle_span.units }
 
   // The columns that are used have to be ASCII, so the encoding of the others doesn't matter.
   tests = measurements.parse(io.read(options.tests.path()).utf8_lossy())
-  overrides = Overrides { load: options.max_load_span?.units, angle: options.max_angle_span?.units }
-  Envelope(tests, overrides)
+  Envelope(tests, Limits { load: options.max_load_span.units, angle: options.max_angle_span.units })
 }
 
-// Shows the limits, since the default ones depend on the data.
+// A damaged file may load, and then only the count of tests shows it.
 fn log_summary(envelope: Envelope) {
   Log.line(
     "tests: {envelope.tests.size}, triangles: {envelope.triangle_count}, gaps: {envelope.gap_count}"

@@ -12,11 +12,21 @@ const table_text = """
   c,10,4,100
   """
 
-fn with_server(flags: [Str] = [], scenario: fn()) {
+// `spans` are the limits in load and in angle.
+fn with_server(contents: [u8] = table_text, spans: (Str, Str) = ("15", "6"), scenario: fn()) {
   scenarios.run(
     main,
-    settings: ["--tests", "tires.csv", "--port", "8090"] + flags,
-    files: [("tires.csv", table_text)],
+    settings: [
+      "--tests",
+      "tires.csv",
+      "--port",
+      "8090",
+      "--max-load-span",
+      spans.0,
+      "--max-angle-span",
+      spans.1,
+    ],
+    files: [("tires.csv", contents)],
     scenario,
   )
 }
@@ -36,19 +46,18 @@ test "a request is answered, and a stray datagram isn't" {
 }
 
 test "a flag decides what counts as a gap" {
-  (flag, span, reply) = each(
-    ("--max-load-span", "10", "blended 35 5 25 a b c"),
-    ("--max-load-span", "9.999999", "outside 10 0"),
-    ("--max-angle-span", "4", "blended 35 5 25 a b c"),
-    ("--max-angle-span", "3.999999", "outside 10 0"),
+  (spans, reply) = each(
+    (("10", "4"), "blended 35 5 25 a b c"),
+    (("9.999999", "4"), "outside 10 0"),
+    (("10", "3.999999"), "outside 10 0"),
   )
-  with_server([flag, span], () => {
+  with_server(spans: spans, () => {
     expect send("simulator", "ask 1\n12 1\n") == "answers 1\n{reply}\n"
   })
 }
 
 test "the log says how many triangles are gaps, and by what limits" {
-  with_server(["--max-load-span", "2.5"], () => {
+  with_server(spans: ("2.5", "12"), () => {
     log = server_log(0).join("\n")
     expect log.contains("tests: 3, triangles: 0, gaps: 1")
     expect log.contains("a gap spans more than 2.5 in load or 12 in angle")
@@ -56,11 +65,13 @@ test "the log says how many triangles are gaps, and by what limits" {
 }
 
 test "the server doesn't start with a bad table or a bad limit" {
+  spans = "--max-load-span 15 --max-angle-span 6"
   (arguments, complaint) = each(
-    ("--tests missing.csv", "missing.csv"),
-    ("--tests repeats.csv", "line 5: test d has the same load and angle as test a"),
-    ("--tests sweep.csv", "there must be at least three tests that aren't on one line"),
-    ("--tests tires.csv --max-load-span 0", "--max-load-span"),
+    ("--tests missing.csv {spans}", "missing.csv"),
+    ("--tests repeats.csv {spans}", "line 5: test d has the same load and angle as test a"),
+    ("--tests sweep.csv {spans}", "there must be at least three tests that aren't on one line"),
+    ("--tests tires.csv --max-load-span 0 --max-angle-span 6", "--max-load-span"),
+    ("--tests tires.csv --max-load-span 15 --max-angle-span 0", "--max-angle-span"),
   )
   scenarios.run(
     main,
@@ -104,30 +115,18 @@ test "the server doesn't start without both limits, and names one that's missing
 }
 
 test "nothing is blended between a sweep in load and a sweep in angle" {
-  scenarios.run(
-    main,
-    settings: [
-      "--tests", "tires.csv", "--port", "8090", "--max-load-span", "15000", "--max-angle-span", "5",
-    ],
-    files: [("tires.csv", l_table)],
-    () => {
-      expect send("simulator", "ask 1\n24000 5\n12000 1\n40000 0\n")
-        == "answers 1\noutside 15750 1.7\nblended 1500 0 1500 A B E\nmeasured 0 - - D\n"
-    },
-  )
+  with_server(l_table, ("15000", "5"), () => {
+    expect send("simulator", "ask 1\n24000 5\n12000 1\n40000 0\n")
+      == "answers 1\noutside 15750 1.7\nblended 1500 0 1500 A B E\nmeasured 0 - - D\n"
+  })
 }
 
 test "a table loads though another column isn't UTF-8" {
   // Excel on Windows saves a degree sign as this one byte.
   table_bytes = concat(["test,load,angle,force,", [0xb0], "C\na,10,0,0,\nb,20,0,50,\nc,10,4,100,"])
-  scenarios.run(
-    main,
-    settings: ["--tests", "tires.csv", "--port", "8090"],
-    files: [("tires.csv", table_bytes)],
-    () => {
-      expect send("simulator", "ask 1\n12 1\n") == "answers 1\nblended 35 5 25 a b c\n"
-    },
-  )
+  with_server(table_bytes, () => {
+    expect send("simulator", "ask 1\n12 1\n") == "answers 1\nblended 35 5 25 a b c\n"
+  })
 }
 
 // A column that the server has no use for, which the table has at each of these places.
@@ -152,14 +151,9 @@ fn table_with(others: [OtherColumn]) -> List<u8> {
 test "other columns change nothing, wherever they are and whatever they hold" (
   others: List<OtherColumn>,
 ) {
-  scenarios.run(
-    main,
-    settings: ["--tests", "tires.csv", "--port", "8090"],
-    files: [("tires.csv", table_with(others))],
-    () => {
-      expect send("simulator", "ask 1\n12 1\n") == "answers 1\nblended 35 5 25 a b c\n"
-    },
-  )
+  with_server(table_with(others), () => {
+    expect send("simulator", "ask 1\n12 1\n") == "answers 1\nblended 35 5 25 a b c\n"
+  })
 }
 
 test "a full batch of long answers arrives whole" {
@@ -173,15 +167,10 @@ test "a full batch of long answers arrives whole" {
 
   tag = "t".repeat(64)
   line = "measured -99999999.999992 -3.50000004e-14 -3.48189415e-09 {names.join(" ")}\n"
-  scenarios.run(
-    main,
-    settings: ["--tests", "tires.csv", "--port", "8090"],
-    files: [("tires.csv", long_table)],
-    () => {
-      expect send("simulator", "ask {tag}\n{"-99999999 -359\n".repeat(256)}")
-        == "answers {tag}\n{line.repeat(256)}"
-    },
-  )
+  with_server(long_table, ("200000000", "720"), () => {
+    expect send("simulator", "ask {tag}\n{"-99999999 -359\n".repeat(256)}")
+      == "answers {tag}\n{line.repeat(256)}"
+  })
 }
 
 test "clients that ask at once each get their own answers" {

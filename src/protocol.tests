@@ -1,5 +1,6 @@
-import ./gaps { Overrides }
+import ./gaps { Limits }
 import ./measurements
+import ./plane { unit }
 import ./samples { Small }
 
 const table_text = """
@@ -9,7 +10,10 @@ const table_text = """
   c,10,4,100.000004
   """
 
-fn ask(datagram: [u8]) -> Text? { reply_to(Envelope(measurements.parse(table_text)), datagram) }
+fn ask(datagram: [u8]) -> Text? {
+  limits = Limits { load: 15 * unit, angle: 6 * unit }
+  reply_to(Envelope(measurements.parse(table_text), limits), datagram)
+}
 
 test "answers come in the order of their questions, under the request's tag" {
   expect ask("ask 7\n10 4\n99 0\n2e1 -0.0\n")
@@ -47,7 +51,7 @@ test "anything but a request is ignored" {
 }
 
 test "a test with only gaps around it has dashes for slopes" {
-  envelope = Envelope(measurements.parse(table_text), Overrides { load: 1 })
+  envelope = Envelope(measurements.parse(table_text), Limits { load: 1, angle: 6 * unit })
   expect reply_to(envelope, "ask 7\n20 0\n") == "answers 7\nmeasured -0.5 - - b\n"
 }
 

@@ -24,14 +24,18 @@ def number(word):
     return int(Decimal(word).scaleb(6))
 
 
+def command(table, port, spans):
+    flags = ["--max-load-span", text(spans[0]), "--max-angle-span", text(spans[1])]
+    return [os.environ["PROGRAM"], "--tests", table, "--port", str(port), *flags]
+
+
 @contextlib.contextmanager
-def server(tests, *flags):
-    """`tests` maps each name to a load, an angle and a force."""
+def server(tests, spans):
+    """`tests` maps each name to a load, an angle and a force. `spans` are the two limits."""
     with open("tests.csv", "w") as table:
         table.write("test,load,angle,force\n")
         table.writelines(f"{name},{','.join(map(text, row))}\n" for name, row in tests.items())
-    command = [os.environ["PROGRAM"], "--tests", "tests.csv", "--port", str(PORT), *flags]
-    with subprocess.Popen(command, stdout=subprocess.PIPE) as process:
+    with subprocess.Popen(command("tests.csv", PORT, spans), stdout=subprocess.PIPE) as process:
         try:
             assert process.stdout.readline().decode() == f"listening on 127.0.0.1:{PORT}\n"
             yield
@@ -57,7 +61,7 @@ def ask(points, tag="t"):
     return answers
 
 
-def check_answer(tests, point, answer):
+def check_answer(tests, spans, point, answer):
     """Fits a plane to the cited tests in exact fractions, and compares the answer with it."""
     kind, force, per_load, per_angle, *names = answer
     if kind == "measured":
@@ -65,6 +69,9 @@ def check_answer(tests, point, answer):
         if per_load == "-":
             return
     (x0, y0, f0), (x1, y1, f1), (x2, y2, f2) = (tests[name] for name in names)
+    load_spread = max(x0, x1, x2) - min(x0, x1, x2)
+    angle_spread = max(y0, y1, y2) - min(y0, y1, y2)
+    assert load_spread <= spans[0] and angle_spread <= spans[1]
     det = Fraction((x1 - x0) * (y2 - y0) - (x2 - x0) * (y1 - y0))
     u = ((point[0] - x0) * (y2 - y0) - (x2 - x0) * (point[1] - y0)) / det
     v = ((x1 - x0) * (point[1] - y0) - (point[0] - x0) * (y1 - y0)) / det
@@ -76,17 +83,17 @@ def check_answer(tests, point, answer):
         assert abs(Fraction(word) - exact) <= abs(exact) / 10**8
 
 
-def check_points(tests, points):
+def check_points(tests, spans, points):
     """Returns the nearest point that was offered for each one that's outside."""
     offered = {}
     for point, answer in zip(points, ask(points)):
         if answer[0] == "outside":
             offered[point] = (number(answer[1]), number(answer[2]))
         else:
-            check_answer(tests, point, answer)
+            check_answer(tests, spans, point, answer)
     nearest = list(offered.values())
     for point, answer in zip(nearest, ask(nearest)):
-        check_answer(tests, point, answer)
+        check_answer(tests, spans, point, answer)
     return offered
 
 
@@ -102,8 +109,9 @@ def test_no_answered_point_is_nearer_than_the_one_offered(rng):
     tests = with_forces({random_point(rng) for _ in range(60)}, rng)
     loads, angles, _ = zip(*tests.values())
     points = [random_point(rng) for _ in range(3000)] + [row[:2] for row in tests.values()]
-    with server(tests, "--max-load-span", "25000", "--max-angle-span", "6"):
-        offered = check_points(tests, points)
+    spans = 25_000 * UNIT, 6 * UNIT
+    with server(tests, spans):
+        offered = check_points(tests, spans, points)
 
     def scaled(point):
         return point[0] / (max(loads) - min(loads)), point[1] / (max(angles) - min(angles))
@@ -123,15 +131,22 @@ def test_large_tables(rng, size=100_000):
         "sweeps": [((1 + i % 4) * 25_000 * UNIT, i // 4 * 800) for i in range(size)],
         "ring": [(int(5e10 * (1.2 + cos(t))), int(1e7 * (1 + sin(t)))) for t in turns],
     }
+    limits = {
+        "scattered": (1200 * UNIT, 270_000),
+        "grid": (750 * UNIT, 240_000),
+        "sweeps": (75_000 * UNIT, 2400),
+        "ring": (190 * UNIT, 38_000),
+    }
     for shape, points in shapes.items():
+        spans = limits[shape]
         tests = with_forces(points, rng)
         questions = [random_point(rng) for _ in range(2000)] + list(points)[:500]
         began = time.monotonic()
-        with server(tests):
+        with server(tests, spans):
             ready = time.monotonic()
             ask(questions)
             each = (time.monotonic() - ready) / len(questions)
-            check_points(tests, questions)
+            check_points(tests, spans, questions)
         print(f"{shape}: ready in {ready - began:.1f} s, {each * 1e6:.0f} us a question")
 
 
@@ -142,11 +157,12 @@ def test_the_largest_datagrams_and_many_clients(_rng):
         "b" * 32: (most, -359 * UNIT, -most),
         "c" * 32: (0, 359 * UNIT, -most + 11),
     }
-    with server(tests):
+    spans = 2 * most, 718 * UNIT
+    with server(tests, spans):
         points = [(i, i) for i in range(BATCH)]
         expected = ask(points, "t" * 64)
         for point, answer in zip(points, expected):
-            check_answer(tests, point, answer)
+            check_answer(tests, spans, point, answer)
 
         assert exchange("ask t\n".ljust(65507, "\n")) == "error t more than 256 questions\n"
         assert exchange("ask t\n".ljust(65507, "9")) == "answers t\ninvalid\n"
@@ -159,8 +175,8 @@ def test_the_largest_datagrams_and_many_clients(_rng):
 
 def test_any_free_port():
     table = os.path.join(os.path.dirname(os.path.abspath(__file__)), "../demo/tires.csv")
-    command = [os.environ["PROGRAM"], "--tests", table, "--port", "0"]
-    with subprocess.Popen(command, stdout=subprocess.PIPE) as process:
+    spans = 15_000 * UNIT, 5 * UNIT
+    with subprocess.Popen(command(table, 0, spans), stdout=subprocess.PIPE) as process:
         try:
             port = int(process.stdout.readline().split(b":")[1])
             assert exchange("ask ping", port) == "answers ping\n"
