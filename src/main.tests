@@ -121,6 +121,50 @@ test "nothing is blended between a sweep in load and a sweep in angle" {
   })
 }
 
+const demo_table: [u8] = embed "../demo/tires.csv"
+
+test "the demo gives README.md's answers" {
+  with_server(demo_table, ("15000", "5"), () => {
+    expect send("simulator", "ask 1\n30100 2\n35000 5\n80000 2\n").lines() == [
+      "answers 1",
+      "measured 9610 0.279561316 4791.02193 T09 T02 T08",
+      "blended 20590.956353 0.550727449 1743.87003 T10 T11 T18",
+      "outside 99790 2",
+    ]
+  })
+}
+
+test "three tests at almost the same load give no slope by load" {
+  with_server(demo_table, ("15000", "5"), () => {
+    expect send("simulator", "ask 1\n20000 3\n")
+      == "answers 1\nblended 8531.4 - 2377.8 T01 T02 T03\n"
+  })
+}
+
+test "a run of a twentieth of the limit is just enough, and each slope is judged alone" {
+  // The runs are 100 in load and 4 in angle.
+  m_table = "test,load,angle,force\nP,1000,0,100\nQ,1100,0,120\nR,1000,4,500"
+  (spans, slopes) = each(
+    (("2000", "80"), "0.2 100"),
+    (("2000.000001", "80"), "- 100"),
+    (("2000", "80.000001"), "0.2 -"),
+    (("9223372036854.775807", "9223372036854.775807"), "- -"),
+  )
+  with_server(m_table, spans, () => {
+    expect send("simulator", "ask 1\n1025 1\n1100 0\n")
+      == "answers 1\nblended 205 {slopes} P Q R\nmeasured 120 {slopes} Q P R\n"
+  })
+}
+
+test "a slanting sliver gives its force and its tests, but neither slope" {
+  // The spreads are 1000 in load and 4 in angle, but the runs are only 25 and 0.1.
+  n_table = "test,load,angle,force\nP,1000,0,100\nQ,2000,4,900\nR,1500,2.1,520"
+  with_server(n_table, ("1000", "4"), () => {
+    expect send("simulator", "ask 1\n1500 2.05\n1500 2.1\n")
+      == "answers 1\nblended 510 - - P Q R\nmeasured 520 - - R P Q\n"
+  })
+}
+
 test "a table loads though another column isn't UTF-8" {
   // Excel on Windows saves a degree sign as this one byte.
   table_bytes = concat(["test,load,angle,force,", [0xb0], "C\na,10,0,0,\nb,20,0,50,\nc,10,4,100,"])
