@@ -108,7 +108,7 @@ fn as_lines(header: Str, answers: [Text]) -> Text {
 
 spec fn is_answer(line: [u8], envelope: Envelope, question: Point?) -> Bool {
   match question {
-    some(point) => says(line.parts(' '), envelope.answer(point))
+    some(point) => says(line.parts(' '), envelope.answer(point), envelope.limits)
     none => line == "invalid"
   }
 }
@@ -118,5 +118,5 @@ fn answer_line(envelope: Envelope, question: Point?) -> Text {
   claim is_line(result)
 
   point = question else return "invalid"
-  wording.line(envelope.answer(point))
+  wording.line(envelope.answer(point), envelope.limits)
 }

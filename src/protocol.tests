@@ -1,7 +1,7 @@
 import ./gaps { Limits }
 import ./measurements
 import ./plane { unit }
-import ./samples { Small }
+import ./samples { Small, at, test_at }
 
 const table_text = """
   test,load,angle,force
@@ -63,4 +63,44 @@ test "a batch says what its questions would be told one by one" (pairs: List<(Sm
   })
 
   expect ask("ask 7\n{questions.join("")}") == "answers 7\n{singles.join("")}"
+}
+
+// A model that measures the lines themselves, and knows nothing of areas. Each corner is given as
+// its place along the run and across it. The longest line that fits goes from the corner that's in
+// the middle, across, to the opposite side.
+fn is_run_long_enough(corners: [(Int, Int)], limit: Int) -> Bool {
+  [low, middle, high] = corners.sorted_by(corner => corner.1)[..] else panic("there are three")
+  parts = high.1 - low.1
+  opposite = low.0 * (high.1 - middle.1) + high.0 * (middle.1 - low.1)
+  20 * (middle.0 * parts - opposite).abs() >= limit * parts
+}
+
+// No triangle of `Small` points is too long for these, and its runs fall on both sides of a
+// twentieth.
+type WideSpan = Int where 8 <= it <= 170
+
+test "a slope is given just where the cited tests have the run for it" (
+  pairs: List<(Small, Small)>,
+  load_span: WideSpan,
+  angle_span: WideSpan,
+) {
+  tests = pairs.map(((load, angle)) => test_at(load, angle, 3 * load - 7 * angle))
+  limits = Limits { load: load_span, angle: angle_span }
+  envelope = Envelope(Map.of(tests, test => (test.point, test)), limits) catch _ { return }
+  for load in -4..=4 {
+    for angle in -4..=4 {
+      line = answer_line(envelope, at(load, angle))
+      words = line.words().list()
+      if words[0] == "outside" { continue }
+
+      cited = words[4..].map(name => {
+        (tests.first_where(test => test.name == name) else panic("it's a real test")).point
+      })
+
+      by_load = is_run_long_enough(cited.map(point => (point.load, point.angle)), load_span)
+      by_angle = is_run_long_enough(cited.map(point => (point.angle, point.load)), angle_span)
+      expect words[2] == if by_load { "3" } else { "-" }
+      expect words[3] == if by_angle { "-7" } else { "-" }
+    }
+  }
 }

@@ -2,6 +2,7 @@
 import decimal
 import printf
 import ./envelope { Answer }
+import ./gaps { Limits }
 import ./joins { join_lacks }
 import ./measurements { Force, Name, Test }
 import ./plane { places }
@@ -19,16 +20,18 @@ fn is_word(text: [u8]) -> Bool { not text.has(' ') and not text.has('\n') }
 pub spec fn is_line(text: [u8]) -> Bool { text.size <= max_line_size and not text.has('\n') }
 
 // README.md's table of lines.
-pub spec fn says(words: [[u8]], answer: Answer) -> Bool {
+pub spec fn says(words: [[u8]], answer: Answer, limits: Limits) -> Bool {
   match answer {
     :measured(test, none) => words.size == 5
       and has_force(words, "measured", test.force)
       and words[2] == "-"
       and words[3] == "-"
       and words[4] == test.name
-    :measured(test, some(triangle)) =>
-      cites(words, triangle) and has_force(words, "measured", test.force) and words[4] == test.name
-    :blended(force, triangle) => cites(words, triangle) and has_force(words, "blended", force)
+    :measured(test, some(triangle)) => cites(words, triangle, limits)
+      and has_force(words, "measured", test.force)
+      and words[4] == test.name
+    :blended(force, triangle) =>
+      cites(words, triangle, limits) and has_force(words, "blended", force)
     :outside(nearest) => words.size == 3
       and words[0] == "outside"
       and spells(words[1], nearest.load)
@@ -40,13 +43,17 @@ spec fn has_force(words: [[u8]], kind: [u8], force: Int) -> Bool {
   words.size >= 2 and words[0] == kind and spells(words[1], force)
 }
 
-spec fn cites(words: [[u8]], triangle: Triangle) -> Bool {
+spec fn cites(words: [[u8]], triangle: Triangle, limits: Limits) -> Bool {
   words.size == 7
-    and words[2] == printf.format_double(triangle.slopes().per_load, 'g', 9)
-    and words[3] == printf.format_double(triangle.slopes().per_angle, 'g', 9)
+    and shows_slope(words[2], triangle.slopes().per_load, limits.has_run_in_load(triangle))
+    and shows_slope(words[3], triangle.slopes().per_angle, limits.has_run_in_angle(triangle))
     and every test in triangle.tests() {
       words[4] == test.name or words[5] == test.name or words[6] == test.name
     }
+}
+
+spec fn shows_slope(word: [u8], value: F64, has_run: Bool) -> Bool {
+  if has_run { word == printf.format_double(value, 'g', 9) } else { word == "-" }
 }
 
 // The word is the number with all six places, but for zeros at the end of those, and a bare point.
@@ -57,12 +64,12 @@ spec fn spells(word: [u8], millionths: Int) -> Bool {
     and every at in word.size..full.size { full[at] == '0' or at == full.size - 7 }
 }
 
-pub fn line(answer: Answer) -> Text {
+pub fn line(answer: Answer, limits: Limits) -> Text {
   proved require is_citable(answer)
-  claim says(result.parts(' '), answer)
+  claim says(result.parts(' '), answer, limits)
   claim is_line(result)
 
-  words = words_of(answer)
+  words = words_of(answer, limits)
   proof join_lacks(words, ' ', '\n')
   words.join(" ")
 }
@@ -71,9 +78,9 @@ spec fn is_citable(answer: Answer) -> Bool {
   if answer is :measured(test, some(triangle)) { triangle.tests().has(test) }
 }
 
-fn words_of(answer: Answer) -> List<Text> {
+fn words_of(answer: Answer, limits: Limits) -> List<Text> {
   proved require is_citable(answer)
-  claim says(result, answer)
+  claim says(result, answer, limits)
   claim every word in result { is_word(word) }
   claim result.sum(word => word.size + 1) <= max_line_size
 

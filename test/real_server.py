@@ -66,7 +66,8 @@ def check_answer(tests, spans, point, answer):
     kind, force, per_load, per_angle, *names = answer
     if kind == "measured":
         assert tests[names[0]] == (*point, number(force))
-        if per_load == "-":
+        if len(names) == 1:
+            assert per_load == per_angle == "-"
             return
     (x0, y0, f0), (x1, y1, f1), (x2, y2, f2) = (tests[name] for name in names)
     load_spread = max(x0, x1, x2) - min(x0, x1, x2)
@@ -79,8 +80,12 @@ def check_answer(tests, spans, point, answer):
     assert number(force) == round(f0 + u * (f1 - f0) + v * (f2 - f0))
     by_load = ((f1 - f0) * (y2 - y0) - (f2 - f0) * (y1 - y0)) / det
     by_angle = ((x1 - x0) * (f2 - f0) - (x2 - x0) * (f1 - f0)) / det
-    for word, exact in [(per_load, by_load), (per_angle, by_angle)]:
-        assert abs(Fraction(word) - exact) <= abs(exact) / 10**8
+    runs = abs(det) / angle_spread, abs(det) / load_spread
+    for word, exact, run, span in zip((per_load, per_angle), (by_load, by_angle), runs, spans):
+        if run < Fraction(span, 20):
+            assert word == "-"
+        else:
+            assert abs(Fraction(word) - exact) <= abs(exact) / 10**8
 
 
 def check_points(tests, spans, points):
