@@ -7,11 +7,6 @@ SPEC.md is a short brief, so these were decided without the owner.
    and their average isn't a measurement. The server refuses the file, and names both.
 3. **Does the simulator run on the same machine?** It's assumed to. Replies are larger than requests
    and a UDP sender's address can be forged, so the server listens only on 127.0.0.1.
-4. **Should thin triangles be gaps too?** Only long ones are. Three nearby tests at almost the same
-   load make a thin triangle, whose force is in range but whose slope by load means little, even if
-   the rig has no noise. In the demo, `19863 3` gets a slope of 9.9, where the tire's is about 0.4.
-   Refusing those would leave holes along each sweep, just where a simulator asks most. They could
-   also give the force and `-` for its slopes. Either way needs a limit on thinness.
 5. **Should a file that may be damaged be refused?** It's taken as CSV reads it. If it's cut short
    in its last number, what's left is served as measured. Two notes that are just `"` swallow the
    rows from one to the other. Refusing a file with no final line break, or with one inside a cell,
@@ -29,8 +24,8 @@ SPEC.md is a short brief, so these were decided without the owner.
 4. If I ask inside the tested region, I'm never refused.
 5. The nearest point that I'm offered is one that the server will answer at.
 6. A batch gets one answer for each question, in the order that I asked.
-7. The slopes that I get are those of the three tests that are cited. A measured point has them
-   unless it has only gaps around it.
+7. I get a slope if, and only if, the cited triangle's run that way is long enough, and it's that
+   triangle's own slope.
 8. A reply always fits in one datagram.
 9. I never get a blend of tests that are further apart than the limits that I gave.
 
@@ -40,9 +35,10 @@ SPEC.md is a short brief, so these were decided without the owner.
 - The nearest point is rounded into the tested region. Beside a triangle that's thinner than a
   millionth, it may be a corner of that triangle, and so half a step between tests from the very
   nearest place.
+- A thin triangle isn't a gap.
 - A triangle includes its sides, so the edge of a gap is answered if a kept triangle shares it.
-- On a side or a corner that triangles share, the slopes are those of the largest that isn't a gap.
-  A tie always goes the same way.
+- On a side or a corner that triangles share, the largest that isn't a gap is cited, even if a
+  smaller one has the run for a slope that it lacks. A tie always goes the same way.
 - The order of the file's rows changes no answer.
 - A blend that falls halfway between millionths rounds to the even one. Slopes have nine significant
   digits, and may have an exponent.

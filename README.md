@@ -44,7 +44,8 @@ blend. Choose each from your test plan:
 - Take the largest step between neighboring targets that you'd blend across, and add enough to cover
   how far the rig misses them. A quarter to a half of the step usually does. Repeats of one target
   aren't a step.
-- Stay below the width of any stretch that you consider untested.
+- Stay below the width of any stretch that you consider untested. A wider limit also withholds more
+  slopes.
 - If a sweep is sampled densely and the other quantity wobbles, triangles skip samples. So allow
   several of those small steps, such as 1 in angle for samples 0.1 apart whose load wobbles by 3% of
   the way to the next sweep.
@@ -52,8 +53,16 @@ blend. Choose each from your test plan:
 The demo's loads step by 10,000 and its angles by up to 4, with nothing between loads of 60,000 and
 100,000. So it takes 15000 and 5. The server logs how many triangles are gaps as it starts.
 
-**Slopes** can be far off inside a thin triangle, such as three tests at almost the same load make.
-Nothing flags that, but the reply names the tests.
+**A slope is withheld,** and written `-`, if the cited triangle is too thin that way. Its *run in
+load* is the longest line at one angle that fits in it: twice its area, divided by its spread in
+angle. The slope by load needs a run of at least a twentieth of `--max-load-span`. Likewise, the
+slope by angle needs a *run in angle*, twice the area divided by the spread in load, of a twentieth
+of `--max-angle-span`. So in the demo, `20000 3` gets `blended 8531.4 - 2377.8 T01 T02 T03`.
+
+That rule can't tell every bad slope. It looks only at where the tests are, so noise or a curve in
+the force can still spoil a slope that's given, most of all when its run is barely long enough. With
+`--max-load-span 2500`, that same question gets a slope by load of 9.32, where the tire's is about
+0.4.
 
 ## The protocol
 
@@ -69,6 +78,8 @@ the line `answers TAG`, and then a line for each question, in order.
 | `outside LOAD ANGLE` | The point is beyond the tests or in a gap. This is the nearest one that isn't. |
 | `invalid` | The line wasn't two numbers as described above. |
 
+On a line with three tests, either slope or both may be `-`.
+
 A longer batch gets `error TAG more than 256 questions`, and a datagram that isn't a request gets no
 reply. Datagrams can be lost or reordered, so give each request a new tag, and send it again if no
 reply comes. Asking changes nothing.
@@ -78,10 +89,12 @@ reply comes. Asking changes nothing.
 For any tests that were loaded, and any question:
 
 - A question at a measured point gets exactly that test, and no other point is called measured. It
-  has slopes if, and only if, it's a corner of a triangle that isn't a gap, and then it cites one.
+  cites a triangle if, and only if, it's a corner of one that isn't a gap.
 - A blend cites three real tests that surround the point and are within the span limits of each
   other. Its force is their weighted average to the nearest millionth, and is never below or above
   all three.
+- Each slope is given if, and only if, the cited triangle's run that way is long enough. Over a
+  twentieth of the limit, its exact value never changes the force by more than the three tests differ.
 - The slopes are those of the plane through the three cited tests: exact fractions, whose top and
   bottom are then divided as floats. Within a triangle, the fractions lead from any blend to any
   other, to within a millionth.

@@ -8,7 +8,7 @@ import ./region { Piece, Region }
 import ./scale { Scale }
 import ./triangle { Triangle }
 
-// The triangle gives an answer its slopes. A test that has only gaps around it has none.
+// The triangle gives an answer any slopes that it has. A test with only gaps around it has none.
 pub type Answer =
   | measured(test: Test, triangle: Triangle?)
   | blended(force: Force, triangle: Triangle)
@@ -148,7 +148,7 @@ pub fn Envelope.answer(self, point: Point) -> Answer {
       and triangle.is_within_forces(force)
   }
 
-  // Where triangles meet, the largest is cited, so a sliver never gives slopes that another could.
+  // Where triangles meet, the largest is cited, and not a sliver beside it.
   claim if result is :measured(test, some(cited)) {
     every other in @triangles {
       if @limits.allow(other) and other.tests().has(test) { other.area() <= cited.area() }

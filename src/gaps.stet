@@ -25,6 +25,16 @@ pub spec fn Limits.has_run_in_angle(self, triangle: Triangle) -> Bool {
   20 * triangle.area() >= @angle * load_spread(triangle)
 }
 
+// The slopes by load and by angle, each of which is none if its run is too short.
+pub fn Limits.sound_slopes(self, triangle: Triangle) -> (F64?, F64?) {
+  slopes = triangle.slopes()
+  most = 20 * triangle.area()
+  (
+    if i128(@load) * angle_spread(triangle) <= most { slopes.per_load } else { none },
+    if i128(@angle) * load_spread(triangle) <= most { slopes.per_angle } else { none },
+  )
+}
+
 // A step of a twentieth of the limit, along a slope that has its run, never changes the force by
 // more than the three tests differ.
 pub proof fn no_slope_is_wild(limits: Limits, triangle: Triangle) {

@@ -86,17 +86,23 @@ fn words_of(answer: Answer, limits: Limits) -> List<Text> {
 
   match answer {
     :measured(test, none) => ["measured", quantity(test.force), "-", "-", test.name]
-    :measured(test, some(triangle)) => cite("measured", test.force, triangle, test)
-    :blended(force, triangle) => cite("blended", force, triangle, none)
+    :measured(test, some(triangle)) => cite("measured", test.force, triangle, test, limits)
+    :blended(force, triangle) => cite("blended", force, triangle, none, limits)
     :outside(nearest) => ["outside", quantity(nearest.load), quantity(nearest.angle)]
   }
 }
 
 // The names are in order, but for the `first` test's.
-inline fn cite(kind: Str, force: Force, triangle: Triangle, first: Test?) -> List<Text> {
-  slopes = triangle.slopes()
+inline fn cite(
+  kind: Str,
+  force: Force,
+  triangle: Triangle,
+  first: Test?,
+  limits: Limits,
+) -> List<Text> {
+  (per_load, per_angle) = limits.sound_slopes(triangle)
   (a, b, c) = names(triangle, first)
-  [kind, quantity(force), slope(slopes.per_load), slope(slopes.per_angle), a, b, c]
+  [kind, quantity(force), slope(per_load), slope(per_angle), a, b, c]
 }
 
 fn names(triangle: Triangle, first: Test?) -> (Name, Name, Name) {
@@ -111,7 +117,10 @@ fn names(triangle: Triangle, first: Test?) -> (Name, Name, Name) {
 }
 
 // A slope may be very large or very small, so it has nine significant digits and not fixed places.
-fn slope(value: F64) -> SlopeWord { SlopeWord(printf.format_double(value, 'g', 9)) }
+fn slope(value: F64?) -> SlopeWord {
+  given = value else return "-"
+  SlopeWord(printf.format_double(given, 'g', 9))
+}
 
 pub fn quantity(millionths: Int) -> Text {
   claim spells(result, millionths)
