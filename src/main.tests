@@ -227,6 +227,16 @@ test "clients that ask at once each get their own answers" {
   })
 }
 
+test "a reply that the system refuses is logged, and the next request is answered" {
+  with_server(() => {
+    since = checkpoint()
+    Udp.reply.answer_next(:refused)
+    expect send("simulator", "ask 1\n") == ""
+    expect send("simulator", "ask 2\n") == "answers 2\n"
+    expect since.log_lines() is [line] and line.contains("couldn't send a reply")
+  })
+}
+
 test "the server stops when it's told to" {
   with_server(() => {
     since = checkpoint()
