@@ -79,6 +79,11 @@ fn handle_datagram(socket: net.Socket, envelope: Envelope, datagram: Datagram) {
       and bytes == reply.bytes
   }
 
+  // Unless the system says that it sent the reply, one line is logged. Nothing else is.
+  claim after Udp.reply returned outcome { outcome is :sent or Log.line called }
+  claim before Log.line(_) { last Udp.reply returned outcome and outcome is not :sent }
+  claim Log.line.calls.size <= 1
+
   reply = protocol.reply_to(envelope, datagram.bytes) else return
 
   // A reply that can't be sent is like one that's lost on the way, and the client asks again.

@@ -237,6 +237,17 @@ test "a reply that the system refuses is logged, and the next request is answere
   })
 }
 
+test "however replies fail, each client is either answered or has one line in the log" {
+  with_server(() => {
+    since = checkpoint()
+    Udp.reply.answer_next(each(:refused, :closed, :timed_out, :canceled, :malformed))
+    Udp.reply.answer_next(:refused)
+    replies = simulate(only: [], () => tasks.map_index(4, i => send("client-{i}", "ask x\n")))
+    expect replies.sorted() == ["", "", "answers x\n", "answers x\n"]
+    expect since.log_lines().map(line => line.contains("couldn't send a reply")) == [true, true]
+  })
+}
+
 test "the server stops when it's told to" {
   with_server(() => {
     since = checkpoint()
