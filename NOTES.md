@@ -11,8 +11,6 @@ SPEC.md is a short brief, so these were decided without the owner.
    in its last number, what's left is served as measured. Two notes that are just `"` swallow the
    rows from one to the other. Refusing a file with no final line break, or with one inside a cell,
    would catch those, and would also refuse some good files.
-6. **Should a reply that the system won't send be logged?** It's dropped as if lost on the way, so
-   if that kept happening, the client would retry with no sign of why.
 7. **Do large tables have to be fast in every shape?** Each request holds up the others. With 100,000
    tests in a ring or an L, a full batch can take 4 to 8 s. Scattered tests, grids and parallel
    sweeps take microseconds for each question.
@@ -48,6 +46,8 @@ SPEC.md is a short brief, so these were decided without the owner.
 - Column names may be in any order and any case. Other columns are ignored, even if they share a name
   or aren't UTF-8. A file in UTF-16 is refused, and so is a row with too few or too many cells.
 - Spaces around a cell are ignored, but a cell in quotes can't have any outside them.
+- A reply is also logged as not sent if sending it times out, or is cut off as the server stops. If
+  nobody reads standard error and 1 MB of lines is waiting, more are dropped, and one line counts them.
 - The file is read once, at the start.
 - A request that takes over 10 s of CPU time gets no reply, as a full batch does at the center of a
   ring of 300,000 tests. Sending it again won't help, but a smaller batch will.

@@ -84,6 +84,9 @@ A longer batch gets `error TAG more than 256 questions`, and a datagram that isn
 reply. Datagrams can be lost or reordered, so give each request a new tag, and send it again if no
 reply comes. Asking changes nothing.
 
+If the system won't send a reply, the server goes on, and writes a line on standard error such as
+`couldn't send a reply to 127.0.0.1:50412: refused`.
+
 ## What's proved
 
 For any tests that were loaded, and any question:
@@ -118,6 +121,7 @@ From the file to the socket:
   slope's text fails.
 - Each request that's handled gets that reply, sent once and to its own sender. The server sends no
   other datagram.
+- One line is logged for each reply that the system doesn't say it sent, and none for one that it does.
 
 The proofs assume the claims of Stet's libraries, and that memory and time don't run out. They stop
 at the socket, where a datagram can still be lost.
@@ -140,7 +144,7 @@ These are only tested:
 - Splitting the CSV file into rows and columns, and reading the flags.
 - That a valid table is accepted, and passes the check for holes. While it loads, overflow and
   indexes are checked at run time.
-- That the server goes on taking requests until it's told to stop.
+- That the server goes on taking requests until it's told to stop, even after a reply that isn't sent.
 
 test/real_server.py compares the built server with exact fractions, and runs tables of 100,000
 tests. Those take about a second and 165 MB to load. A question in a batch then takes about 5 µs,

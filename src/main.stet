@@ -85,9 +85,11 @@ fn handle_datagram(socket: net.Socket, envelope: Envelope, datagram: Datagram) {
   claim Log.line.calls.size <= 1
 
   reply = protocol.reply_to(envelope, datagram.bytes) else return
-
-  // A reply that can't be sent is like one that's lost on the way, and the client asks again.
-  _ = Udp.reply(socket, datagram.sender, reply)
+  outcome = Udp.reply(socket, datagram.sender, reply)
+  if outcome is not :sent {
+    client = datagram.sender.endpoint() else panic("a UDP sender has an address")
+    Log.line("couldn't send a reply to {client}: {outcome.name}")
+  }
 }
 
 // Returns true if it was canceled, and false if the socket failed.

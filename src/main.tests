@@ -233,7 +233,9 @@ test "a reply that the system refuses is logged, and the next request is answere
     Udp.reply.answer_next(:refused)
     expect send("simulator", "ask 1\n") == ""
     expect send("simulator", "ask 2\n") == "answers 2\n"
-    expect since.log_lines() is [line] and line.contains("couldn't send a reply")
+    expect since.log_lines() is [line]
+      and line.starts_with("couldn't send a reply to 127.0.0.1:")
+      and line.ends_with(": refused")
   })
 }
 
