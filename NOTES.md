@@ -1,20 +1,5 @@
 # Notes
 
-## Open questions
-SPEC.md is a short brief, so these were decided without the owner.
-
-2. **What do repeated tests mean?** Two tests at one load and angle can't both be returned exactly,
-   and their average isn't a measurement. The server refuses the file, and names both.
-3. **Does the simulator run on the same machine?** It's assumed to. Replies are larger than requests
-   and a UDP sender's address can be forged, so the server listens only on 127.0.0.1.
-5. **Should a file that may be damaged be refused?** It's taken as CSV reads it. If it's cut short
-   in its last number, what's left is served as measured. Two notes that are just `"` swallow the
-   rows from one to the other. Refusing a file with no final line break, or with one inside a cell,
-   would catch those, and would also refuse some good files.
-7. **Do large tables have to be fast in every shape?** Each request holds up the others. With 100,000
-   tests in a ring or an L, a full batch can take 4 to 8 s. Scattered tests, grids and parallel
-   sweeps take microseconds for each question.
-
 ## Rules that must always hold
 1. If I ask at a point that was measured, I get exactly that measurement.
 2. A blended force is never below or above all the tests that it cites, and those are real tests.
@@ -46,8 +31,14 @@ SPEC.md is a short brief, so these were decided without the owner.
 - Column names may be in any order and any case. Other columns are ignored, even if they share a name
   or aren't UTF-8. A file in UTF-16 is refused, and so is a row with too few or too many cells.
 - Spaces around a cell are ignored, but a cell in quotes can't have any outside them.
-- A reply is also logged as not sent if sending it times out, or is cut off as the server stops. If
-  nobody reads standard error and 1 MB of lines is waiting, more are dropped, and one line counts them.
-- The file is read once, at the start.
+- Two tests at one load and angle are refused, and both are named. They aren't averaged.
+- The file is read once, at the start, and is taken as CSV reads it, even with no final line break or
+  with one inside a cell.
+- The server listens only on 127.0.0.1, with no flag to change that. Replies are larger than
+  requests, and a UDP sender's address can be forged.
+- A huge table shaped like a ring or an L may be slow, and each request holds up the others.
 - A request that takes over 10 s of CPU time gets no reply, as a full batch does at the center of a
   ring of 300,000 tests. Sending it again won't help, but a smaller batch will.
+- A reply is also logged as not sent if sending it times out, or is cut off as the server stops.
+- If nobody reads standard error and 1 MB of lines is waiting, more are dropped, and one line says
+  how many.

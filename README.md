@@ -34,6 +34,10 @@ The last question falls in a gap between two groups of tests. The demo's data is
 test's name is 1 to 32 printable ASCII characters with no spaces. Names and points must be unique,
 and the points can't all be on one line.
 
+**Check the count of tests** that the server logs as it starts, as in `tests: 37`, since a damaged
+file may load. One that's cut short loses its last rows, and a stray `"` in a note can swallow the
+rows up to the next one. The count won't show a cut inside the very last number.
+
 **Numbers,** in the file and in questions, are exact decimals with at most six places, so format
 them with `%.6f`. A load or a force is within ±100,000,000, and an angle within ±360.
 
@@ -42,8 +46,8 @@ more than `--max-angle-span`. Both flags are required, since the file can't say 
 blend. Choose each from your test plan:
 
 - Take the largest step between neighboring targets that you'd blend across, and add enough to cover
-  how far the rig misses them. A quarter to a half of the step usually does. Repeats of one target
-  aren't a step.
+  how far the rig misses them. A quarter to a half of the step usually does. Near repeats of one
+  target aren't a step.
 - Stay below the width of any stretch that you consider untested. A wider limit also withholds more
   slopes.
 - If a sweep is sampled densely and the other quantity wobbles, triangles skip samples. So allow
@@ -97,7 +101,8 @@ For any tests that were loaded, and any question:
   other. Its force is their weighted average to the nearest millionth, and is never below or above
   all three.
 - Each slope is given if, and only if, the cited triangle's run that way is long enough. Over a
-  twentieth of the limit, its exact value never changes the force by more than the three tests differ.
+  twentieth of the limit, its exact value never changes the force by more than the three tests
+  differ.
 - The slopes are those of the plane through the three cited tests: exact fractions, whose top and
   bottom are then divided as floats. Within a triangle, the fractions lead from any blend to any
   other, to within a millionth.
@@ -121,7 +126,7 @@ From the file to the socket:
   slope's text fails.
 - Each request that's handled gets that reply, sent once and to its own sender. The server sends no
   other datagram.
-- One line is logged for each reply that the system doesn't say it sent, and none for one that it does.
+- One line is logged for each reply, unless the system says that it sent it.
 
 The proofs assume the claims of Stet's libraries, and that memory and time don't run out. They stop
 at the socket, where a datagram can still be lost.

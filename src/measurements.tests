@@ -71,3 +71,8 @@ test "other columns may share a name" {
   expect parse("test,load,unit,angle,unit,force,Unit\na,1,kN,2,deg,3,kN\n")
     == parse("{header}a,1,2,3\n")
 }
+
+test "a file may have a line break inside a cell, and none at its end" {
+  expect parse("test,load,angle,force,note\na,1,2,3,\"wet\nrig\"\nb,4,5,6,dry")
+    == parse("{header}a,1,2,3\nb,4,5,6\n")
+}
