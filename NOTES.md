@@ -32,8 +32,8 @@
   or aren't UTF-8. A file in UTF-16 is refused, and so is a row with too few or too many cells.
 - Spaces around a cell are ignored, but a cell in quotes can't have any outside them.
 - Two tests at one load and angle are refused, and both are named. They aren't averaged.
-- The file is read once, at the start, and is taken as CSV reads it, even with no final line break or
-  with one inside a cell.
+- The file is read once, at the start, and is taken as CSV reads it, even with no final line break
+  or with one inside a cell.
 - The server listens only on 127.0.0.1, with no flag to change that. Replies are larger than
   requests, and a UDP sender's address can be forged.
 - A huge table shaped like a ring or an L may be slow, and each request holds up the others.

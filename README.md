@@ -126,7 +126,8 @@ From the file to the socket:
   slope's text fails.
 - Each request that's handled gets that reply, sent once and to its own sender. The server sends no
   other datagram.
-- One line is logged for each reply, unless the system says that it sent it.
+- For each reply that the system doesn't report as sent, one line is logged. Its words are only
+  tested.
 
 The proofs assume the claims of Stet's libraries, and that memory and time don't run out. They stop
 at the socket, where a datagram can still be lost.

@@ -56,6 +56,7 @@ proof fn cut_corner(last: Side, next: Point, points: [Point]) {
   prove every point in points {
     if rank(point) >= rank(last.from) { signed_area(last.from, next, point) >= 0 }
   } by {
+    // Two left turns make a left turn.
     turns_add(Side { from: last.from, to: next }, last, Side { from: last.from, to: point })
   }
 }
