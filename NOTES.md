@@ -1,7 +1,7 @@
 # Notes
 
 ## Rules that must always hold
-1. If I ask at a point that was measured, I get exactly that measurement.
+1. If I ask at a point that was measured, I get exactly a measurement that was made there.
 2. A blended force is never below or above all the tests that it cites, and those are real tests.
 3. If I ask outside the tested region, or in a gap, I'm told so and get no force.
 4. If I ask inside the tested region, I'm never refused.
@@ -11,6 +11,10 @@
    triangle's own slope.
 8. A reply always fits in one datagram.
 9. I never get a blend of tests that are further apart than the limits that I gave.
+10. Pooling never changes whether a point is answered.
+11. A pooled force is never below or above all the tests in its three pools, and those tests are
+    never further apart than my limits.
+12. Every test is in exactly one pool, and paging through that pool lists it once.
 
 ## Other rules
 - Distance, for choosing triangles and the nearest point, measures load and angle each as a share of
@@ -31,7 +35,14 @@
 - Column names may be in any order and any case. Other columns are ignored, even if they share a name
   or aren't UTF-8. A file in UTF-16 is refused, and so is a row with too few or too many cells.
 - Spaces around a cell are ignored, but a cell in quotes can't have any outside them.
-- Two tests at one load and angle are refused, and both are named. They aren't averaged.
+- Without pooling, two tests at one load and angle are refused, and both are named.
+- With pooling, names must still be unique, and the tests still can't all be on one line.
+- A step is read as a span limit is, so one with more than six places is refused.
+- A pool's name may be beyond the range of a load or an angle, as `0@400` is. A zero has no sign.
+- Distance, for choosing the triangles of pools, goes by the range of the pools' means.
+- On a side or a corner that triangles of pools share, the largest that's usable is cited.
+- In a `pool` request, spacing and the line's ending are free, and any one word counts as a name.
+  SKIP may begin with zeros. A blank line after the request is a second line, so there's no reply.
 - The file is read once, at the start, and is taken as CSV reads it, even with no final line break
   or with one inside a cell.
 - The server listens only on 127.0.0.1, with no flag to change that. Replies are larger than
