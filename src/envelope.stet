@@ -1,12 +1,12 @@
 // The tested region, and what the data says about any one point.
 import ./coverage { covers, is_among }
-import ./delaunay
 import ./gaps { Limits }
 import ./measurements { Force, Test }
 import ./plane { Point }
-import ./region { Piece, Region }
+import ./region { Region }
 import ./scale { Scale }
 import ./triangle { Triangle }
+import ./triangulation { corners_of, has_real_corners, join, pieces_of, triangulate }
 
 // The triangle gives an answer any slopes that it has. A test with only gaps around it has none.
 pub type Answer =
@@ -32,14 +32,6 @@ pub type Envelope {
   claim every triangle: Triangle {
     @region.has(:triangle(triangle)) == (@triangles.has(triangle) and @limits.allow(triangle))
   }
-
-spec fn corners_of(triangles: [Triangle]) -> [(Point, Point, Point)] {
-  triangles.map(triangle => (triangle.a.point, triangle.b.point, triangle.c.point))
-}
-
-spec fn has_real_corners(triangle: Triangle, tests: Map<Point, Test>) -> Bool {
-  every test in triangle.tests() { tests.get(test.point) == test }
-}
 
 // The triangle joins real tests, and isn't a gap.
 pub spec fn Envelope.is_evidence(self, triangle: Triangle) -> Bool {
@@ -79,7 +71,6 @@ pub fn Envelope.new(take tests: Map<Point, Test>, limits: Limits) -> Envelope {
   scale = Scale.of_points(tests.keys()) else fail NoTriangles {}
   triangles = join(tests, scale)
   if triangles.is_empty() { fail NoTriangles {} }
-  if not coverage.is_whole(triangles, Set.of(tests.keys())) { panic("the triangles have a hole") }
 
   kept = triangles.filter(triangle => limits.allow(triangle))
   triangle_count = kept.size
@@ -93,30 +84,6 @@ pub fn Envelope.new(take tests: Map<Point, Test>, limits: Limits) -> Envelope {
     region,
     triangles: proof_only(triangles),
   }
-}
-
-fn pieces_of(take triangles: [Triangle], tests: Map<Point, Test>) -> List<Piece> {
-  claim every triangle: Triangle {
-    result.has(:triangle(triangle)) == (old triangles).has(triangle)
-  }
-
-  claim every point: Point { result.has(:point(point)) == tests.has(point) }
-
-  // Sorted, so that the order of the file's rows changes no answer.
-  points = tests.keys().sorted_by(point => (point.load, point.angle))
-  triangles.map(triangle => Piece.triangle(triangle)) + points.map(point => Piece.point(point))
-}
-
-fn join(tests: Map<Point, Test>, scale: Scale) -> List<Triangle> {
-  proved require every point, test in tests { test.point == point }
-  claim every triangle in result { has_real_corners(triangle, tests) }
-  claim if triangulate(tests, scale) returns corners { corners_of(result) == corners }
-
-  triangulate(tests, scale).map(((a, b, c)) => Triangle { a: tests[a], b: tests[b], c: tests[c] })
-}
-
-fn triangulate(tests: Map<Point, Test>, scale: Scale) -> List<(Point, Point, Point)> {
-  delaunay.triangulate(Set.of(tests.keys()), scale)
 }
 
 pub fn Envelope.answer(self, point: Point) -> Answer {
