@@ -4,6 +4,7 @@ import ./gaps { Limits }
 import ./measurements { Force, Test }
 import ./plane { Point }
 import ./region { Region }
+import ./repeats { standing_tests }
 import ./scale { Scale }
 import ./triangle { Triangle }
 import ./triangulation { corners_of, has_real_corners, join, pieces_of, triangulate }
@@ -15,14 +16,17 @@ pub type Answer =
   | outside(nearest: Point)
 
 pub type Envelope {
-  pub readonly tests: Map<Point, Test>,
-  pub readonly triangle_count: Size,  // without the gaps
+  pub readonly rows: ProofOnly<List<Test>>,
+  pub readonly row_count: Size,
+  pub readonly tests: Map<Point, Test>,  // the row that stands for each point
+  pub readonly triangle_count: Size,     // without the gaps
   pub readonly gap_count: Size,
   pub readonly limits: Limits,
   scale: Scale,
   region: Region,
   triangles: ProofOnly<List<Triangle>>,  // with the gaps
 }
+  claim @row_count == @rows.size
   claim every point, test in @tests { test.point == point }
   claim every triangle in @triangles { has_real_corners(triangle, @tests) }
   // The triangles leave no hole among the tests.
@@ -50,11 +54,8 @@ pub NoTriangles is Shown {
   fn text(self) -> LogLine { "there must be at least three tests that aren't on one line" }
 }
 
-pub fn Envelope.new(take tests: Map<Point, Test>, limits: Limits) -> Envelope {
-  proved require every point, test in tests { test.point == point }
-  claim if succeeds {
-    identical(result.tests, old tests) and result.limits == limits
-  }
+pub fn Envelope.new(rows: [Test], limits: Limits) -> Envelope {
+  claim if succeeds { result.rows == rows and result.limits == limits }
 
   // It has all the triangles that `delaunay` finds, and no others.
   claim if succeeds { Scale.of_points(result.tests.keys()) == result.scale }
@@ -63,11 +64,13 @@ pub fn Envelope.new(take tests: Map<Point, Test>, limits: Limits) -> Envelope {
   }
 
   claim if fails
-      and Scale.of_points((old tests).keys()) is some(scale)
-      and triangulate(old tests, scale) returns corners {
+      and standing_tests(rows) returns standing
+      and Scale.of_points(standing.keys()) is some(scale)
+      and triangulate(standing, scale) returns corners {
     corners.is_empty()
   }
 
+  tests = standing_tests(rows)
   scale = Scale.of_points(tests.keys()) else fail NoTriangles {}
   triangles = join(tests, scale)
   if triangles.is_empty() { fail NoTriangles {} }
@@ -76,6 +79,8 @@ pub fn Envelope.new(take tests: Map<Point, Test>, limits: Limits) -> Envelope {
   triangle_count = kept.size
   region = Region(pieces_of(kept, tests), scale)
   Envelope {
+    rows: proof_only(rows),
+    row_count: rows.size,
     tests,
     triangle_count,
     gap_count: triangles.size - triangle_count,

@@ -4,9 +4,7 @@ import ./samples { Small, at, circle_depth, test_at }
 // No two points are further apart than this.
 const no_gaps = Limits { load: 200_000_000 * unit, angle: 720 * unit }
 
-fn envelope_of(tests: [Test], limits: Limits = no_gaps) -> Envelope {
-  Envelope(Map.of(tests, test => (test.point, test)), limits)
-}
+fn envelope_of(tests: [Test], limits: Limits = no_gaps) -> Envelope { Envelope(tests, limits) }
 
 // Among `Small` points, limits like these leave anything from no gaps to nothing but gaps.
 type Span = Int where 1 <= it <= 8

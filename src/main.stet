@@ -1,4 +1,5 @@
 // envelope --tests FILE --port PORT --max-load-span LOAD --max-angle-span ANGLE
+//   [--load-step LOAD --angle-step ANGLE]
 //
 // Answers a landing gear simulator's questions about tire forces, over UDP. It listens only on this
 // machine: replies are larger than requests, so on an open network a forged sender's address could
@@ -25,7 +26,11 @@ data Options is cli.Cli {
   port: net.Port,        // the UDP port on 127.0.0.1, or 0 for any free one
   max_load_span: Span,   // a triangle whose loads differ by more than this is a gap
   max_angle_span: Span,  // a triangle whose angles differ by more than this is a gap
+  load_step: Span?,      // pool the tests whose loads round to one multiple of this
+  angle_step: Span?,     // and whose angles round to one multiple of this
 }
+  where load_step is not none or angle_step is none, "pooling needs --load-step too",
+    angle_step is not none or load_step is none, "pooling needs --angle-step too"
 
 // Only what arrives is answered, from the table that was loaded, and nothing else is sent.
 claim before handle_datagram(_, envelope, datagram) {
@@ -108,10 +113,10 @@ fn serve(socket: net.Socket, envelope: Envelope) -> Bool {
 
 fn load_envelope(options: Options) -> Envelope {
   claim if succeeds {
-    any measurements.parse(_) returned tests { identical(result.tests, tests) }
+    any measurements.parse(_, _) returned rows { result.rows == rows }
   }
 
-  claim before measurements.parse(text) {
+  claim before measurements.parse(text, _) {
     last io.read returned contents and contents.utf8_lossy() == text
   }
 
@@ -119,14 +124,15 @@ fn load_envelope(options: Options) -> Envelope {
   claim if succeeds { result.limits.angle == options.max_angle_span.units }
 
   // The columns that are used have to be ASCII, so the encoding of the others doesn't matter.
-  tests = measurements.parse(io.read(options.tests.path()).utf8_lossy())
-  Envelope(tests, Limits { load: options.max_load_span.units, angle: options.max_angle_span.units })
+  text = io.read(options.tests.path()).utf8_lossy()
+  rows = measurements.parse(text, may_repeat_points: options.load_step is not none)
+  Envelope(rows, Limits { load: options.max_load_span.units, angle: options.max_angle_span.units })
 }
 
 // A damaged file may load, and then only the count of tests shows it.
 fn log_summary(envelope: Envelope) {
   Log.line(
-    "tests: {envelope.tests.size}, triangles: {envelope.triangle_count}, gaps: {envelope.gap_count}"
+    "tests: {envelope.row_count}, triangles: {envelope.triangle_count}, gaps: {envelope.gap_count}"
   )
   load = quantity(envelope.limits.load)
   angle = quantity(envelope.limits.angle)

@@ -12,23 +12,16 @@ const table_text = """
   c,10,4,100
   """
 
-// `spans` are the limits in load and in angle.
-fn with_server(contents: [u8] = table_text, spans: (Str, Str) = ("15", "6"), scenario: fn()) {
-  scenarios.run(
-    main,
-    settings: [
-      "--tests",
-      "tires.csv",
-      "--port",
-      "8090",
-      "--max-load-span",
-      spans.0,
-      "--max-angle-span",
-      spans.1,
-    ],
-    files: [("tires.csv", contents)],
-    scenario,
-  )
+// `spans` are the limits in load and in angle, and `steps` turn pooling on.
+fn with_server(
+  contents: [u8] = table_text,
+  spans: (Str, Str) = ("15", "6"),
+  steps: (Str, Str)? = none,
+  scenario: fn(),
+) {
+  var flags = "--tests tires.csv --port 8090 --max-load-span {spans.0} --max-angle-span {spans.1}"
+  if steps is some((load, angle)) { flags += " --load-step {load} --angle-step {angle}" }
+  scenarios.run(main, settings: flags.words().list(), files: [("tires.csv", contents)], scenario)
 }
 
 // Sends one datagram from the named client, and returns the reply, which is empty if none comes.
@@ -255,5 +248,53 @@ test "the server stops when it's told to" {
     since = checkpoint()
     send_sigterm()
     expect since.exit_codes() == [0]
+  })
+}
+
+// Three set points, each run two or three times.
+const r_table = """
+  test,load,angle,force
+  A1,1000,0,90
+  A2,1000,0,100
+  A3,1000,0,140
+  B1,1960,0,200
+  B2,2040,0,220
+  C1,1000,1.8,480
+  C2,1000,2.2,540
+  """
+
+// Tests at the very edges of their pools, and two at one point.
+const s_table = """
+  test,load,angle,force
+  D,500,-1,10
+  E,1499.999999,-2.999999,10.000001
+  F,499.999999,0.999999,5
+  G,2000,1,9
+  H,2000,1,7
+  """
+
+test "pooling takes both steps, each above 0, and without them a repeat is refused" {
+  (flags, complaint) = each(
+    ("--load-step 1000", "--angle-step"),
+    ("--angle-step 2", "--load-step"),
+    ("--load-step 0 --angle-step 2", "--load-step"),
+    ("--load-step 1000 --angle-step 0", "--angle-step"),
+    ("--load-step -1000 --angle-step 2", "--load-step"),
+    ("--load-step 1000 --angle-step 2.0000001", "--angle-step"),
+    ("", "line 3: test A2 has the same load and angle as test A1"),
+  )
+  scenarios.run(main, autostart: false, files: [("tires.csv", r_table)], () => {
+    outcome =
+      run_command("--tests tires.csv --port 8090 --max-load-span 1040 --max-angle-span 3 {flags}")
+    expect outcome.exit_code == 2 and outcome.stdout == ""
+    expect outcome.stderr.lines()[0].contains(complaint)
+  })
+}
+
+test "with pooling, the middle test stands for its point, and the log counts every row" {
+  with_server(s_table, ("5000", "10"), ("1000", "2"), () => {
+    expect server_log(0).join("\n").contains("tests: 5,")
+    expect send("simulator", "ask 7\n2000 1\n")
+      == "answers 7\nmeasured 7 -0.00119999936 -0.60000048 H D E\n"
   })
 }

@@ -35,19 +35,11 @@ pub Problem is Shown {
 }
 
 // Reads a table with the columns test, load, angle and force. Other columns are ignored.
-pub fn parse(text: Str) -> Map<Point, Test> {
-  claim if succeeds {
-    every point, test in result { test.point == point }
-  }
+pub fn parse(text: Str, may_repeat_points: Bool = false) -> List<Test> {
+  claim if succeeds and not may_repeat_points { result.all_distinct(test => test.point) }
 
   // A reply cites tests by name, so a name means only one.
-  claim if succeeds {
-    every _, one in result {
-      every _, other in result {
-        if one.name == other.name { one == other }
-      }
-    }
-  }
+  claim if succeeds { result.all_distinct(test => test.name) }
 
   // Each row after the header becomes a test, and none is lost or replaced.
   claim after read_header returned _ {
@@ -60,7 +52,7 @@ pub fn parse(text: Str) -> Map<Point, Test> {
   // Only the header's read and the last one make no test, so no row is passed over.
   claim if succeeds { csv.Reader.next.calls.size <= result.size + 2 }
   claim if succeeds {
-    every parse_row(_, _) returned test { result.get(test.point) == test }
+    every parse_row(_, _) returned test { result.has(test) }
   }
 
   claim before parse_row(used, _) { last read_header returned header and header == used }
@@ -69,18 +61,18 @@ pub fn parse(text: Str) -> Map<Point, Test> {
   var rows = csv.reader(text, ',')
   header = read_header(edit rows)
 
-  var tests = Map<Point, Test>(), names = Set<Text>()
+  var tests = List<Test>(), names = Set<Text>(), positions = Map<Point, Size>()
   while rows.next() {
     invariant csv.Reader.next.calls.size == tests.size + 1
-    invariant every _, earlier in tests { names.has(earlier.name) }
+    invariant every earlier in tests { names.has(earlier.name) }
 
     test = parse_row(header, rows)
     if not names.add(test.name) { fail Problem.repeated_name(rows.line, test.name) }
-    if tests.get(test.point) is some(earlier) {
-      fail Problem.repeated_point(rows.line, test.name, earlier.name)
+    if not may_repeat_points and positions.put(test.point, tests.size) is some(earlier) {
+      fail Problem.repeated_point(rows.line, test.name, tests[earlier].name)
     }
 
-    tests[test.point] = test
+    tests.push(test)
   }
 
   tests

@@ -3,8 +3,7 @@ const header = "test,load,angle,force\n"
 test "columns are found by name, and numbers are kept exactly" {
   tests = parse("Angle, rig, Force, Test, Load\r\n-2.5, north, 0.000001, run-7, 1.5e3\r\n")
   point = Point { load: 1_500_000_000, angle: -2_500_000 }
-  expect tests.values() == [Test { name: "run-7", point, force: 1 }]
-  expect tests.keys() == [point]
+  expect tests == [Test { name: "run-7", point, force: 1 }]
 }
 
 test "the ends of each range are accepted" {
@@ -47,6 +46,13 @@ test "an ambiguous or incomplete table is refused" {
   expect parse("{header}a,1,2,5,3\n") fails csv.ParseError { line: 2, kind: :wrong_cell_count }
 }
 
+test "a name can't be repeated, even if a point may be" {
+  expect parse("{header}a,1,2,3\na,1,2,3\n", may_repeat_points: true) fails Problem.repeated_name(
+    3,
+    "a",
+  )
+}
+
 test "a column that's used can't be there twice" {
   column = each("test", "load", "angle", "force")
   expect complaint("test,load,angle,force, {column.upper_ascii()}\na,1,2,3,4\n")
@@ -54,17 +60,19 @@ test "a column that's used can't be there twice" {
 }
 
 test "a table reads back as the tests that it was written from" (rows: List<(Point, Force)>) {
-  tests = Map.of_pairs(List.filled_by(rows.size, i => {
-    (point, force) = rows[i]
-    (point, Test { name: "T{i}", point, force })
-  }))
-
-  lines = tests.values().map(test => {
+  tests = List.filled_by(rows.size, i => Test { name: "T{i}", point: rows[i].0, force: rows[i].1 })
+  lines = tests.map(test => {
     numbers = [test.point.load, test.point.angle, test.force].map(n => decimal.text(n, places))
     "{test.name},{numbers.join(",")}\n"
   })
 
-  expect parse("{header}{lines.join("")}") == tests
+  text = "{header}{lines.join("")}"
+  expect parse(text, may_repeat_points: true) == tests
+  if Set.of(tests.map(test => test.point)).size == tests.size {
+    expect parse(text) == tests
+  } else {
+    expect parse(text) fails Problem.repeated_point(_, _, _)
+  }
 }
 
 test "other columns may share a name" {

@@ -86,7 +86,7 @@ test "a slope is given just where the cited tests have the run for it" (
 ) {
   tests = pairs.map(((load, angle)) => test_at(load, angle, 3 * load - 7 * angle))
   limits = Limits { load: load_span, angle: angle_span }
-  envelope = Envelope(Map.of(tests, test => (test.point, test)), limits) catch _ { return }
+  envelope = Envelope(tests, limits) catch _ { return }
   for load in -4..=4 {
     for angle in -4..=4 {
       line = answer_line(envelope, at(load, angle))
