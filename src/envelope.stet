@@ -3,6 +3,8 @@ import ./coverage { covers, is_among }
 import ./gaps { Limits }
 import ./measurements { Force, Test }
 import ./plane { Point }
+import ./pooling { Pooling }
+import ./pool { Steps }
 import ./region { Region }
 import ./repeats { standing_tests }
 import ./scale { Scale }
@@ -22,6 +24,7 @@ pub type Envelope {
   pub readonly triangle_count: Size,     // without the gaps
   pub readonly gap_count: Size,
   pub readonly limits: Limits,
+  pub readonly pooling: Pooling?,
   scale: Scale,
   region: Region,
   triangles: ProofOnly<List<Triangle>>,  // with the gaps
@@ -54,7 +57,7 @@ pub NoTriangles is Shown {
   fn text(self) -> LogLine { "there must be at least three tests that aren't on one line" }
 }
 
-pub fn Envelope.new(rows: [Test], limits: Limits) -> Envelope {
+pub fn Envelope.new(rows: [Test], limits: Limits, steps: Steps? = none) -> Envelope {
   claim if succeeds { result.rows == rows and result.limits == limits }
 
   // It has all the triangles that `delaunay` finds, and no others.
@@ -85,6 +88,7 @@ pub fn Envelope.new(rows: [Test], limits: Limits) -> Envelope {
     triangle_count,
     gap_count: triangles.size - triangle_count,
     limits,
+    pooling: steps.map(given => Pooling(rows, given)),
     scale,
     region,
     triangles: proof_only(triangles),

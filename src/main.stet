@@ -13,6 +13,7 @@ import ./envelope { Envelope }
 import ./gaps { Limits }
 import ./measurements
 import ./plane { Quantity }
+import ./pool { Steps }
 import ./protocol
 import ./wording { quantity }
 
@@ -31,6 +32,10 @@ data Options is cli.Cli {
 }
   where load_step is not none or angle_step is none, "pooling needs --load-step too",
     angle_step is not none or load_step is none, "pooling needs --angle-step too"
+
+fn Options.steps(self) -> Steps? {
+  Steps { load: (try @load_step).units, angle: (try @angle_step).units }
+}
 
 // Only what arrives is answered, from the table that was loaded, and nothing else is sent.
 claim before handle_datagram(_, envelope, datagram) {
@@ -125,8 +130,10 @@ fn load_envelope(options: Options) -> Envelope {
 
   // The columns that are used have to be ASCII, so the encoding of the others doesn't matter.
   text = io.read(options.tests.path()).utf8_lossy()
-  rows = measurements.parse(text, may_repeat_points: options.load_step is not none)
-  Envelope(rows, Limits { load: options.max_load_span.units, angle: options.max_angle_span.units })
+  steps = options.steps()
+  rows = measurements.parse(text, may_repeat_points: steps is not none)
+  limits = Limits { load: options.max_load_span.units, angle: options.max_angle_span.units }
+  Envelope(rows, limits, steps)
 }
 
 // A damaged file may load, and then only the count of tests shows it.
@@ -137,6 +144,7 @@ fn log_summary(envelope: Envelope) {
   load = quantity(envelope.limits.load)
   angle = quantity(envelope.limits.angle)
   Log.line("a gap spans more than {load} in load or {angle} in angle")
+  if envelope.pooling is some(pooling) { Log.line("pools: {pooling.pools.size}") }
 }
 
 // The exit code is 2 if the server can't start, and 1 if its socket fails later.

@@ -298,3 +298,10 @@ test "with pooling, the middle test stands for its point, and the log counts eve
       == "answers 7\nmeasured 7 -0.00119999936 -0.60000048 H D E\n"
   })
 }
+
+test "the log counts the pools" {
+  with_server(r_table, ("1040", "3"), ("1000", "2"), () => {
+    log = server_log(0).join("\n")
+    expect log.contains("tests: 7,") and log.contains("pools: 3")
+  })
+}
