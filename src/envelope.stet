@@ -4,7 +4,7 @@ import ./gaps { Limits }
 import ./measurements { Force, Test }
 import ./plane { Point }
 import ./pooling { Pooling }
-import ./pool { Steps }
+import ./pool { Pool, Steps }
 import ./region { Region }
 import ./repeats { standing_tests }
 import ./scale { Scale }
@@ -145,6 +145,8 @@ pub fn Envelope.answer(self, point: Point) -> Answer {
   triangle = @region.triangle_at(point) else return :outside(@region.nearest(point, @scale))
   :blended(triangle.blend(point), triangle)
 }
+
+pub fn Envelope.pool_named(self, name: Str) -> read Pool? { (try @pooling).pools.get(name) }
 
 // A point that's among the tests is only flagged if it's in a triangle that's too long.
 pub proof fn only_gaps_are_refused(envelope: Envelope, point: Point) {

@@ -305,3 +305,81 @@ test "the log counts the pools" {
     expect log.contains("tests: 7,") and log.contains("pools: 3")
   })
 }
+
+test "a pool is traced to its tests, but for those that are skipped" {
+  header = "tests 7 3 1000 0 110 90 140\n"
+  with_server(r_table, ("1040", "3"), ("1000", "2"), () => {
+    expect send("engineer", "pool 7 1000@0 0\n")
+      == "{header}A1 1000 0 90\nA2 1000 0 100\nA3 1000 0 140\n"
+    expect send("engineer", "pool 7 1000@0 2") == "{header}A3 1000 0 140\n"
+    expect send("engineer", " pool  7\t1000@0 000000002\r\n") == "{header}A3 1000 0 140\n"
+    expect send("engineer", "pool 7 1000@0 3") == header
+    expect send("engineer", "pool 7 1000@0 999999999") == header
+  })
+}
+
+test "a pool's name has to be spelled exactly" {
+  with_server(r_table, ("1040", "3"), ("1000", "2"), () => {
+    for name in ["3000@0", "1000.0@0", "1e3@0", "1000@-0", "A1", "é", "9".repeat(1000)] {
+      expect send("engineer", "pool 7 {name} 0") == "error 7 no such pool\n"
+    }
+  })
+}
+
+test "a malformed request for a pool gets no reply" {
+  with_server(r_table, ("1040", "3"), ("1000", "2"), () => {
+    expect send("engineer", "pool {"t".repeat(64)} 1000@0 0") != ""
+    for request in [
+      "pool 7 1000@0",
+      "pool 7 1000@0 -1",
+      "pool 7 1000@0 +1",
+      "pool 7 1000@0 0000000000",
+      "pool 7 1000@0 0 0",
+      "pool 7 1000@0 0\n1250 0.5\n",
+      "pool 7 1000@0 0\n\n",
+      "pool 7 3000@0 x",
+      "pool é 1000@0 0",
+      "pool {"t".repeat(65)} 1000@0 0",
+    ] {
+      expect send("engineer", request) == ""
+    }
+  })
+}
+
+test "set points round away from zero, and means round to even" {
+  with_server(s_table, ("5000", "10"), ("1000", "2"), () => {
+    expect send("engineer", "pool 7 1000@-2 0")
+      == "tests 7 2 1000 -2 10 10 10.000001\nD 500 -1 10\nE 1499.999999 -2.999999 10.000001\n"
+    expect send("engineer", "pool 7 0@0 0")
+      == "tests 7 1 499.999999 0.999999 5 5 5\nF 499.999999 0.999999 5\n"
+    expect send("engineer", "pool 7 2000@2 0") == "tests 7 2 2000 1 8 7 9\nG 2000 1 9\nH 2000 1 7\n"
+  })
+}
+
+test "a large pool is given 256 tests at a time" {
+  rows = List.filled_by(300, i => "S{(i + 1).zero_pad(3)},3000,0,300\n")
+  lines = rows.map(row => row.replace(",", " "))
+  header = "tests 7 300 3000 0 300 300 300\n"
+  with_server("{r_table}\n{rows.reversed().join("")}", ("1040", "3"), ("1000", "2"), () => {
+    expect send("engineer", "pool 7 3000@0 0") == header + lines[..256].join("")
+    expect send("engineer", "pool 7 3000@0 256") == header + lines[256..].join("")
+    expect send("simulator", "ask 7\n3000 0") == "answers 7\nmeasured 300 - - S150\n"
+  })
+}
+
+// With steps of 1000 and 2, the pools' triangles reach into a gap between the tests.
+const t_table = """
+  test,load,angle,force
+  J,3100,0.5,500
+  K,2100,1.5,100
+  L,3100,4,700
+  M,2400,3.5,200
+  N,2000,4,700
+  """
+
+test "without the steps there are no pools" {
+  with_server(t_table, ("1500", "3"), () => {
+    expect not server_log(0).join("\n").contains("pools")
+    expect send("engineer", "pool 7 3000@0 0") == "error 7 no such pool\n"
+  })
+}

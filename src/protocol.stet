@@ -2,7 +2,9 @@
 import decimal
 import ./envelope { Envelope }
 import ./joins { join_splits_back }
+import ./measurements { Test }
 import ./plane { Angle, Load, Point, places }
+import ./pool { Pool }
 import ./wording { is_line, max_line_size, says }
 
 // The most that one UDP datagram can carry.
@@ -10,17 +12,21 @@ pub const max_datagram_size = 65_507
 
 const max_questions = 256
 const max_tag_size = 64
+const max_skip_digits = 9
+const max_listed_tests = 256
 
 // Returns none for a datagram that isn't a request. Those get no reply, since two servers that
 // answered each other's errors would never stop.
 pub fn reply_to(envelope: Envelope, datagram: [u8]) -> Text? {
   spec asked = datagram.utf8_lossy().lines()
+  spec is_batch = asked.size > 0 and parse_tag(asked[0]) is not none
+  spec is_trace = asked.size == 1 and parse_trace(asked[0]) is not none
 
   // Every request gets a reply, and nothing else does.
-  claim (result is not none) == (asked.size > 0 and parse_tag(asked[0]) is not none)
+  claim (result is not none) == (is_batch or is_trace)
 
   // Each question gets its own answer, in its own place, whatever else is in the batch.
-  claim if result is some(reply) and asked.size <= 1 + 256 {
+  claim if result is some(reply) and is_batch and asked.size <= 1 + 256 {
     lines = reply.parts('\n')
     lines.size == asked.size + 1
       and parse_tag(asked[0]) is some(tag)
@@ -41,6 +47,8 @@ pub fn reply_to(envelope: Envelope, datagram: [u8]) -> Text? {
   // Invalid UTF-8 spoils only the line that it's in.
   text = datagram.utf8_lossy()
   lines = text.lines()
+  if lines[..] is [line] and parse_trace(line) is some(trace) { return trace_pool(envelope, trace) }
+
   tag = try parse_tag(try lines.first())
   questions = lines[1..]
   if questions.size > max_questions { return "error {tag} more than {max_questions} questions\n" }
@@ -61,8 +69,11 @@ fn parse_tag(line: Str) -> Text? {
   }
 
   ["ask", tag] = line.words().list()[..] else return none
-  if tag.size > max_tag_size or not tag.bytes.all(byte => byte is '!'..='~') { return none }
-  Text(tag)
+  if is_tag(tag) { Text(tag) } else { none }
+}
+
+fn is_tag(word: Str) -> Bool {
+  word.size <= max_tag_size and word.bytes.all(byte => byte is '!'..='~')
 }
 
 // Extra decimal places are refused, since rounding could move a point into the tested region.
@@ -119,4 +130,22 @@ fn answer_line(envelope: Envelope, question: Point?) -> Text {
 
   point = question else return "invalid"
   wording.line(envelope.answer(point), envelope.limits)
+}
+
+// A request for the tests in a pool, but for the first `skip`.
+data Trace { tag: Text, name: Text, skip: Int }
+
+fn parse_trace(line: Str) -> Trace? {
+  ["pool", tag, name, skip] = line.words().list()[..] else return none
+  if not is_tag(tag) or skip.size > max_skip_digits { return none }
+  Trace { tag, name, skip: try skip.parse_digits(10) }
+}
+
+fn trace_pool(envelope: Envelope, trace: Trace) -> Text {
+  pool = envelope.pool_named(trace.name) else return "error {trace.tag} no such pool\n"
+  as_lines(wording.pool_line(trace.tag, pool), page(pool, trace.skip).map(wording.test_line))
+}
+
+fn page(pool: Pool, skip: Int) -> [Test] {
+  if skip >= pool.tests.size { [] } else { pool.tests[skip..].first_items(max_listed_tests) }
 }

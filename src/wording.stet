@@ -6,6 +6,7 @@ import ./gaps { Limits }
 import ./joins { join_lacks }
 import ./measurements { Force, Name, Test }
 import ./plane { places }
+import ./pool { Pool }
 import ./triangle { Triangle }
 
 // The longest line is "measured", a force, two slopes and three names.
@@ -114,6 +115,17 @@ fn names(triangle: Triangle, first: Test?) -> (Name, Name, Name) {
 
   tests = triangle.tests().sorted_by(test => (test != first, test.name[..]))
   (tests[0].name, tests[1].name, tests[2].name)
+}
+
+// The first line of the reply that traces a pool.
+pub fn pool_line(tag: Str, pool: Pool) -> Text {
+  "tests {tag} {pool.tests.size} {numbers(pool.mean)} {quantity(pool.lowest)} {quantity(pool.highest)}"
+}
+
+pub fn test_line(test: Test) -> Text { "{test.name} {numbers(test)}" }
+
+fn numbers(test: Test) -> Text {
+  "{quantity(test.point.load)} {quantity(test.point.angle)} {quantity(test.force)}"
 }
 
 // A slope may be very large or very small, so it has nine significant digits and not fixed places.
