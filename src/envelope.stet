@@ -1,7 +1,7 @@
 // The tested region, and what the data says about any one point.
 import ./coverage { covers, is_among }
 import ./gaps { Limits }
-import ./measurements { Force, Test }
+import ./measurements { Force, Name, Test }
 import ./plane { Point }
 import ./pooling { Pooling }
 import ./pool { Pool, Steps }
@@ -15,6 +15,7 @@ import ./triangulation { corners_of, has_real_corners, join, pieces_of, triangul
 pub type Answer =
   | measured(test: Test, triangle: Triangle?)
   | blended(force: Force, triangle: Triangle)
+  | pooled(force: Force, triangle: Triangle, names: [Name; 3])
   | outside(nearest: Point)
 
 pub type Envelope {
@@ -88,7 +89,7 @@ pub fn Envelope.new(rows: [Test], limits: Limits, steps: Steps? = none) -> Envel
     triangle_count,
     gap_count: triangles.size - triangle_count,
     limits,
-    pooling: steps.map(given => Pooling(rows, given)),
+    pooling: steps.map(given => Pooling(rows, given, limits)),
     scale,
     region,
     triangles: proof_only(triangles),
@@ -143,6 +144,10 @@ pub fn Envelope.answer(self, point: Point) -> Answer {
 
   if @tests.get(point) is some(test) { return :measured(test, @region.triangle_at(point, :corner)) }
   triangle = @region.triangle_at(point) else return :outside(@region.nearest(point, @scale))
+  if @pooling is some(pooling) and pooling.triangle_at(point) is some(of_pools) {
+    return :pooled(of_pools.blend(point), of_pools, pooling.names(of_pools))
+  }
+
   :blended(triangle.blend(point), triangle)
 }
 

@@ -28,6 +28,7 @@ test "a full grid answers up to its edges, and not a millionth beyond" {
       match envelope.answer(at(load, angle)) {
         :measured(test, _) => expect test == test_at(load, angle, load * angle * angle)
         :blended(_, _) => expect is_inside and (load % 10 != 0 or angle % 4 != 0)
+        :pooled(_, _, _) => panic("pooling is off")
         :outside(nearest) => {
           expect not is_inside
           expect nearest == at(load.clamp(10, 30), angle.clamp(0, 8))
@@ -204,6 +205,7 @@ test "with gaps, a point is answered just where three neighboring tests are clos
       match envelope.answer(point) {
         :measured(_, none) | :outside(_) => expect not around.any(candidate => candidate.is_certain)
         :measured(_, some(_)) | :blended(_, _) => expect not around.is_empty()
+        :pooled(_, _, _) => panic("pooling is off")
       }
     }
   }

@@ -144,7 +144,9 @@ fn log_summary(envelope: Envelope) {
   load = quantity(envelope.limits.load)
   angle = quantity(envelope.limits.angle)
   Log.line("a gap spans more than {load} in load or {angle} in angle")
-  if envelope.pooling is some(pooling) { Log.line("pools: {pooling.pools.size}") }
+  if envelope.pooling is some(pooling) {
+    Log.line("pools: {pooling.pools.size}, usable triangles: {pooling.usable_count}")
+  }
 }
 
 // The exit code is 2 if the server can't start, and 1 if its socket fails later.

@@ -299,10 +299,10 @@ test "with pooling, the middle test stands for its point, and the log counts eve
   })
 }
 
-test "the log counts the pools" {
+test "the log counts the pools and their usable triangles" {
   with_server(r_table, ("1040", "3"), ("1000", "2"), () => {
     log = server_log(0).join("\n")
-    expect log.contains("tests: 7,") and log.contains("pools: 3")
+    expect log.contains("tests: 7,") and log.contains("pools: 3, usable triangles: 1")
   })
 }
 
@@ -381,5 +381,51 @@ test "without the steps there are no pools" {
   with_server(t_table, ("1500", "3"), () => {
     expect not server_log(0).join("\n").contains("pools")
     expect send("engineer", "pool 7 3000@0 0") == "error 7 no such pool\n"
+  })
+}
+
+test "pooling replaces a blend between the pools' means, and no other answer" {
+  with_server(r_table, ("1040", "3"), ("1000", "2"), () => {
+    request = "ask 7\n1250 0.5\n2000 0\n1000 0\n1960 0\n2020 0\n3000 0\n"
+    expect send("simulator", request).lines() == [
+      "answers 7",
+      "pooled 235 0.1 200 1000@0 1000@2 2000@0",
+      "pooled 210 0.1 200 1000@0 1000@2 2000@0",
+      "measured 100 0.104166667 211.111111 A2 B1 C1",
+      "measured 200 0.104166667 211.111111 B1 A2 C1",
+      "blended 215 0.25 263.636364 B1 B2 C2",
+      "outside 2040 0",
+    ]
+  })
+}
+
+test "a triangle of pools is only used if all of its tests are within the limits" {
+  blended = "blended 231.597222 0.104166667 211.111111 A2 B1 C1"
+  (spans, steps, counts, line) = each(
+    (("1039.999999", "3"), ("1000", "2"), (3, 0), blended),
+    (("1040", "2.199999"), ("1000", "2"), (3, 0), blended),
+    (("1040", "2.2"), ("1000", "2"), (3, 1), "pooled 235 0.1 200 1000@0 1000@2 2000@0"),
+    (("20000.000001", "3"), ("1000", "2"), (3, 1), "pooled 235 - 200 1000@0 1000@2 2000@0"),
+    (("1040", "3"), ("1000", "100"), (2, 0), blended),
+    (("1040", "3"), ("9000", "100"), (1, 0), blended),
+  )
+  with_server(r_table, spans, steps, () => {
+    expect server_log(0).join("\n").contains("pools: {counts.0}, usable triangles: {counts.1}")
+    expect send("simulator", "ask 7\n1250 0.5\n") == "answers 7\n{line}\n"
+  })
+}
+
+test "a gap in the tests stays one, though a usable triangle of pools covers it" {
+  steps: (Str, Str)? = each(some(("1000", "2")), none)
+  with_server(t_table, ("1500", "3"), steps, () => {
+    expect send("simulator", "ask 7\n2700 3\n") == "answers 7\noutside 2581.811455 2.720808\n"
+  })
+}
+
+test "pools are named in the order of their multiples, and not of their means or their text" {
+  p_table = "test,load,angle,force\nP,9100,-2,0\nQ,8900,-1,0\nR,10000,-2,0"
+  with_server(p_table, ("2000", "2"), ("1000", "1"), () => {
+    expect send("simulator", "ask 7\n9300 -1.8\n")
+      == "answers 7\npooled 0 0 0 9000@-2 9000@-1 10000@-2\n"
   })
 }

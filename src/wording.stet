@@ -33,6 +33,9 @@ pub spec fn says(words: [[u8]], answer: Answer, limits: Limits) -> Bool {
       and words[4] == test.name
     :blended(force, triangle) =>
       cites(words, triangle, limits) and has_force(words, "blended", force)
+    :pooled(force, triangle, pools) => cites(words, triangle, limits)
+      and has_force(words, "pooled", force)
+      and every at in 0..3 { words[4 + at] == pools[at] }
     :outside(nearest) => words.size == 3
       and words[0] == "outside"
       and spells(words[1], nearest.load)
@@ -87,34 +90,32 @@ fn words_of(answer: Answer, limits: Limits) -> List<Text> {
 
   match answer {
     :measured(test, none) => ["measured", quantity(test.force), "-", "-", test.name]
-    :measured(test, some(triangle)) => cite("measured", test.force, triangle, test, limits)
-    :blended(force, triangle) => cite("blended", force, triangle, none, limits)
+    :measured(test, some(triangle)) =>
+      cite("measured", test.force, triangle, names(triangle, test), limits)
+    :blended(force, triangle) => cite("blended", force, triangle, names(triangle, none), limits)
+    :pooled(force, triangle, pools) => cite("pooled", force, triangle, pools, limits)
     :outside(nearest) => ["outside", quantity(nearest.load), quantity(nearest.angle)]
   }
 }
 
-// The names are in order, but for the `first` test's.
 inline fn cite(
   kind: Str,
   force: Force,
   triangle: Triangle,
-  first: Test?,
+  cited: [Name; 3],
   limits: Limits,
 ) -> List<Text> {
   (per_load, per_angle) = limits.sound_slopes(triangle)
-  (a, b, c) = names(triangle, first)
-  [kind, quantity(force), slope(per_load), slope(per_angle), a, b, c]
+  [kind, quantity(force), slope(per_load), slope(per_angle), cited[0], cited[1], cited[2]]
 }
 
-fn names(triangle: Triangle, first: Test?) -> (Name, Name, Name) {
-  claim every test in triangle.tests() {
-    result.0 == test.name or result.1 == test.name or result.2 == test.name
-  }
-
-  claim if first is some(test) and triangle.tests().has(test) { result.0 == test.name }
+// The names are in order, but for the `first` test's.
+fn names(triangle: Triangle, first: Test?) -> [Name; 3] {
+  claim every test in triangle.tests() { result.has(test.name) }
+  claim if first is some(test) and triangle.tests().has(test) { result[0] == test.name }
 
   tests = triangle.tests().sorted_by(test => (test != first, test.name[..]))
-  (tests[0].name, tests[1].name, tests[2].name)
+  [tests[0].name, tests[1].name, tests[2].name]
 }
 
 // The first line of the reply that traces a pool.
