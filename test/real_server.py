@@ -24,18 +24,21 @@ def number(word):
     return int(Decimal(word).scaleb(6))
 
 
-def command(table, port, spans):
+def command(table, port, spans, steps=None):
     flags = ["--max-load-span", text(spans[0]), "--max-angle-span", text(spans[1])]
+    if steps:
+        flags += ["--load-step", text(steps[0]), "--angle-step", text(steps[1])]
     return [os.environ["PROGRAM"], "--tests", table, "--port", str(port), *flags]
 
 
 @contextlib.contextmanager
-def server(tests, spans):
+def server(tests, spans, steps=None):
     """`tests` maps each name to a load, an angle and a force. `spans` are the two limits."""
     with open("tests.csv", "w") as table:
         table.write("test,load,angle,force\n")
         table.writelines(f"{name},{','.join(map(text, row))}\n" for name, row in tests.items())
-    with subprocess.Popen(command("tests.csv", PORT, spans), stdout=subprocess.PIPE) as process:
+    arguments = command("tests.csv", PORT, spans, steps)
+    with subprocess.Popen(arguments, stdout=subprocess.PIPE) as process:
         try:
             assert process.stdout.readline().decode() == f"listening on 127.0.0.1:{PORT}\n"
             yield
@@ -155,6 +158,96 @@ def test_large_tables(rng, size=100_000):
         print(f"{shape}: ready in {ready - began:.1f} s, {each * 1e6:.0f} us a question")
 
 
+def short_text(millionths):
+    return text(millionths).rstrip("0").rstrip(".")
+
+
+def gather(tests, steps):
+    """Maps each pool's name to its tests, in the order of the pools' multiples."""
+
+    def multiple(value, step):
+        return (2 * abs(value) + step) // (2 * step) * (step if value > 0 else -step)
+
+    pools = {}
+    for name, row in sorted(tests.items()):
+        pools.setdefault(tuple(map(multiple, row, steps)), {})[name] = row
+    return {"@".join(map(short_text, multiples)): pools[multiples] for multiples in sorted(pools)}
+
+
+def mean_of(pool):
+    return tuple(round(Fraction(sum(column), len(pool))) for column in zip(*pool.values()))
+
+
+def check_trace(name, pool, tag="t"):
+    forces = [force for _, _, force in pool.values()]
+    numbers = map(short_text, (*mean_of(pool), min(forces), max(forces)))
+    header = f"tests {tag} {len(pool)} {' '.join(numbers)}"
+    lines = [" ".join([test, *map(short_text, row)]) for test, row in pool.items()]
+    for skip in range(0, len(pool) + BATCH, BATCH):
+        page = exchange(f"pool {tag} {name} {skip}").splitlines()
+        assert page == [header] + lines[skip : skip + BATCH]
+
+
+def check_pooled(pools, spans, point, answer):
+    cited = {name: pools[name] for name in answer[4:]}
+    check_answer({name: mean_of(pool) for name, pool in cited.items()}, spans, point, answer)
+    assert answer[4:] == sorted(cited, key=lambda name: list(map(number, name.split("@"))))
+    loads, angles, forces = zip(*(row for pool in cited.values() for row in pool.values()))
+    assert max(loads) - min(loads) <= spans[0] and max(angles) - min(angles) <= spans[1]
+    assert min(forces) <= number(answer[1]) <= max(forces)
+
+
+def test_large_pooled_tables(rng, size=100_000):
+    def wobble(load):
+        return load * UNIT + rng.randrange(-50 * UNIT, 50 * UNIT)
+
+    shapes = {
+        "repeats": [(i // 500 * 600 * UNIT, i % 100 * 200_000) for i in range(size)],
+        "logged sweeps": [(wobble(i // 2000 * 2400), i % 2000 * 10_000) for i in range(size)],
+        "a pool for each test": [random_point(rng) for _ in range(size)],
+    }
+    spans_and_steps = {
+        "repeats": ((900 * UNIT, 300_000), (600 * UNIT, 200_000)),
+        "logged sweeps": ((3000 * UNIT, 2_500_000), (2400 * UNIT, UNIT)),
+        "a pool for each test": ((1200 * UNIT, 270_000), (1, 1)),
+    }
+    for shape, points in shapes.items():
+        spans, steps = spans_and_steps[shape]
+        tests = with_forces(points, rng)
+        pools = gather(tests, steps)
+        at_point = {}
+        for name, row in sorted(tests.items(), key=lambda test: (test[1][2], test[0])):
+            at_point.setdefault(row[:2], []).append(name)
+        standing = [names[(len(names) - 1) // 2] for names in at_point.values()]
+        questions = [random_point(rng) for _ in range(1000)] + points[:200]
+        with server({name: tests[name] for name in standing}, spans):
+            unpooled = ask(questions)
+
+        began = time.monotonic()
+        with server(tests, spans, steps):
+            print(f"{shape}: ready in {time.monotonic() - began:.1f} s")
+            answers = ask(questions)
+            for name in rng.sample(list(pools), 100):
+                check_trace(name, pools[name])
+        assert sum(answer[0] == "pooled" for answer in answers) > 500
+        for point, answer, before in zip(questions, answers, unpooled):
+            if answer[0] == "pooled":
+                assert before[0] == "blended"
+                check_pooled(pools, spans, point, answer)
+            else:
+                assert answer == before
+
+
+def test_the_largest_pool(rng, size=100_000):
+    """Its totals don't fit in 64 bits, and its lines are as long as any."""
+    corner = (-(10**14), -360 * UNIT, -(10**14))
+    tests = {f"{i:032}": tuple(n + rng.randrange(UNIT) for n in corner) for i in range(size)}
+    steps = 150_000_000 * UNIT - 1, 700 * UNIT - 1
+    [(name, pool)] = gather(tests, steps).items()
+    with server(tests, (UNIT, UNIT), steps):
+        check_trace(name, pool, "t" * 64)
+
+
 def test_the_largest_datagrams_and_many_clients(_rng):
     most = 10**14 - 1
     tests = {
@@ -193,3 +286,5 @@ test_any_free_port()
 test_no_answered_point_is_nearer_than_the_one_offered(random.Random(1))
 test_large_tables(random.Random(2))
 test_the_largest_datagrams_and_many_clients(random.Random(3))
+test_large_pooled_tables(random.Random(4))
+test_the_largest_pool(random.Random(5))
