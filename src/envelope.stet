@@ -6,7 +6,7 @@ import ./plane { Point }
 import ./pooling { Pooling }
 import ./pool { Pool, Steps }
 import ./region { Region }
-import ./repeats { standing_tests }
+import ./repeats { is_middle, standing_tests }
 import ./scale { Scale }
 import ./triangle { Triangle }
 import ./triangulation { corners_of, has_real_corners, join, pieces_of, triangulate }
@@ -31,7 +31,9 @@ pub type Envelope {
   triangles: ProofOnly<List<Triangle>>,  // with the gaps
 }
   claim @row_count == @rows.size
-  claim every point, test in @tests { test.point == point }
+  claim every point, test in @tests { test.point == point and @rows.has(test) }
+  claim every row in @rows { @tests.has(row.point) }
+  claim every point, test in @tests { is_middle(test, @rows.filter(row => row.point == point)) }
   claim every triangle in @triangles { has_real_corners(triangle, @tests) }
   // The triangles leave no hole among the tests.
   claim covers(@triangles, @tests.keys())
@@ -108,6 +110,11 @@ pub fn Envelope.answer(self, point: Point) -> Answer {
 
   claim if result is :measured(test, _) { test.point == point and @tests.get(point) == test }
 
+  // So does a point that was measured more than once, whichever row stands for it.
+  claim every row in @rows {
+    if row.point == point { result is :measured(found, _) and @rows.has(found) }
+  }
+
   // It comes with a triangle that it's a corner of, unless all of those are gaps.
   claim if result is :measured(test, some(triangle)) {
     @is_evidence(triangle) and triangle.holds(point) and triangle.tests().has(test)
@@ -169,7 +176,7 @@ pub proof fn nothing_is_extrapolated(envelope: Envelope, point: Point) {
 
   claim envelope.answer(point) is :outside(_)
 
-  if envelope.answer(point) is :blended(_, triangle) {
+  if envelope.triangles.first_where(triangle => triangle.holds(point)) is some(triangle) {
     prove every test in triangle.tests() { envelope.tests.has(test.point) }
     coverage.between_is_among(point, triangle, points)
   }

@@ -65,6 +65,10 @@ pub fn parse(text: Str, may_repeat_points: Bool = false) -> List<Test> {
   while rows.next() {
     invariant csv.Reader.next.calls.size == tests.size + 1
     invariant every earlier in tests { names.has(earlier.name) }
+    invariant if not may_repeat_points {
+      tests.all_distinct(test => test.point)
+        and every earlier in tests { positions.has(earlier.point) }
+    }
 
     test = parse_row(header, rows)
     if not names.add(test.name) { fail Problem.repeated_name(rows.line, test.name) }

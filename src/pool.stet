@@ -64,6 +64,8 @@ fn mean(values: [Int]) -> Int {
 
 // The pools, by name.
 pub fn gather(rows: [Test], steps: Steps) -> Map<Text, Pool> {
+  claim every name, pool in result { pool.mean.name == name }
+
   var pools = Map<Text, Pool>()
   for set_point, members in rows.group_by(row => steps.set_point(row.point)) {
     pools[set_point.name()] = Pool(set_point, members)

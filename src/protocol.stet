@@ -5,7 +5,7 @@ import ./joins { join_splits_back }
 import ./measurements { Test }
 import ./plane { Angle, Load, Point, places }
 import ./pool { Pool }
-import ./wording { is_line, max_line_size, says }
+import ./wording { is_line, max_line_size, says, shows_test, sums_up }
 
 // The most that one UDP datagram can carry.
 pub const max_datagram_size = 65_507
@@ -37,6 +37,10 @@ pub fn reply_to(envelope: Envelope, datagram: [u8]) -> Text? {
 
   claim if result is some(reply) and asked.size > 1 + 256 {
     parse_tag(asked[0]) is some(tag) and reply == "error {tag} more than 256 questions\n"
+  }
+
+  claim if result is some(reply) and is_trace {
+    parse_trace(asked[0]) is some(trace) and is_traced(reply, envelope, trace)
   }
 
   // The longest reply fits in one datagram.
@@ -106,9 +110,9 @@ fn answer_all(envelope: Envelope, questions: [Str]) -> List<Text> {
 }
 
 fn as_lines(header: Str, answers: [Text]) -> Text {
-  proved require is_line(header), every answer in answers { is_line(answer) }
+  proved require not header.has('\n'), every answer in answers { is_line(answer) }
   claim result.parts('\n') == [header] + answers + [""]
-  claim result.size <= (1 + answers.size) * (max_line_size + 1)
+  claim result.size <= header.size + 1 + answers.size * (max_line_size + 1)
 
   var lines: List<Text> = [header]
   lines.extend(answers)
@@ -133,15 +137,46 @@ fn answer_line(envelope: Envelope, question: Point?) -> Text {
 }
 
 // A request for the tests in a pool, but for the first `skip`.
-data Trace { tag: Text, name: Text, skip: Int }
+data Trace { tag: Text, name: Text, skip: Int } where is_tag(tag), skip >= 0
 
 fn parse_trace(line: Str) -> Trace? {
+  spec words = line.word_list()
+
+  claim if words.size == 4
+      and words[0] == "pool"
+      and words[1].size <= 64
+      and (every byte in words[1] { byte is '!'..='~' })
+      and 1 <= words[3].size <= 9
+      and (every byte in words[3] { byte is '0'..='9' }) {
+    result is some(trace)
+      and trace.tag == words[1]
+      and trace.name == words[2]
+      and trace.skip == value_of_digits(words[3], 10)
+  } else {
+    result is none
+  }
+
   ["pool", tag, name, skip] = line.words().list()[..] else return none
   if not is_tag(tag) or skip.size > max_skip_digits { return none }
   Trace { tag, name, skip: try skip.parse_digits(10) }
 }
 
+spec fn is_traced(reply: [u8], envelope: Envelope, trace: Trace) -> Bool {
+  pool = envelope.pool_named(trace.name) else return reply == "error {trace.tag} no such pool\n"
+  lines = reply.parts('\n')
+  count = min(max(pool.tests.size - trace.skip, 0), 256)
+  lines.size == count + 2
+    and sums_up(lines[0].parts(' '), trace.tag, pool)
+    and (every at in 0..count {
+      shows_test(lines[1 + at].parts(' '), pool.tests[trace.skip + at])
+    })
+    and lines[count + 1] == ""
+}
+
 fn trace_pool(envelope: Envelope, trace: Trace) -> Text {
+  claim is_traced(result, envelope, trace)
+  claim result.size < 48_000
+
   pool = envelope.pool_named(trace.name) else return "error {trace.tag} no such pool\n"
   as_lines(wording.pool_line(trace.tag, pool), page(pool, trace.skip).map(wording.test_line))
 }

@@ -1,9 +1,9 @@
-// How an answer is written, as one line of words.
+// How an answer, a pool or a test is written, as one line of words.
 import decimal
 import printf
 import ./envelope { Answer }
 import ./gaps { Limits }
-import ./joins { join_lacks }
+import ./joins { join_lacks, join_splits_back }
 import ./measurements { Force, Name, Test }
 import ./plane { places }
 import ./pool { Pool }
@@ -79,7 +79,11 @@ pub fn line(answer: Answer, limits: Limits) -> Text {
 }
 
 spec fn is_citable(answer: Answer) -> Bool {
-  if answer is :measured(test, some(triangle)) { triangle.tests().has(test) }
+  match answer {
+    :measured(test, some(triangle)) => triangle.tests().has(test)
+    :pooled(_, triangle, pools) => every mean in triangle.tests() { pools.has(mean.name) }
+    :measured(_, none) | :blended(_, _) | :outside(_) => true
+  }
 }
 
 fn words_of(answer: Answer, limits: Limits) -> List<Text> {
@@ -120,13 +124,59 @@ fn names(triangle: Triangle, first: Test?) -> [Name; 3] {
 
 // The first line of the reply that traces a pool.
 pub fn pool_line(tag: Str, pool: Pool) -> Text {
-  "tests {tag} {pool.tests.size} {numbers(pool.mean)} {quantity(pool.lowest)} {quantity(pool.highest)}"
+  proved require is_word(tag), tag.size <= 64
+  claim sums_up(result.parts(' '), tag, pool)
+  claim result.size <= 200 and not result.has('\n')
+
+  words: List<Text> = [
+    "tests",
+    tag,
+    "{pool.tests.size}",
+    quantity(pool.mean.point.load),
+    quantity(pool.mean.point.angle),
+    quantity(pool.mean.force),
+    quantity(pool.lowest),
+    quantity(pool.highest),
+  ]
+
+  proof join_splits_back(words, ' ')
+  proof join_lacks(words, ' ', '\n')
+  words.join(" ")
 }
 
-pub fn test_line(test: Test) -> Text { "{test.name} {numbers(test)}" }
+pub spec fn sums_up(words: [[u8]], tag: [u8], pool: Pool) -> Bool {
+  words.size == 8
+    and words[0] == "tests"
+    and words[1] == tag
+    and words[2] == signed_decimal(pool.tests.size)
+    and spells(words[3], pool.mean.point.load)
+    and spells(words[4], pool.mean.point.angle)
+    and spells(words[5], pool.mean.force)
+    and spells(words[6], pool.lowest)
+    and spells(words[7], pool.highest)
+}
 
-fn numbers(test: Test) -> Text {
-  "{quantity(test.point.load)} {quantity(test.point.angle)} {quantity(test.force)}"
+pub fn test_line(test: Test) -> Text {
+  claim shows_test(result.parts(' '), test)
+  claim is_line(result)
+
+  words: List<Text> = [
+    test.name,
+    quantity(test.point.load),
+    quantity(test.point.angle),
+    quantity(test.force),
+  ]
+  proof join_splits_back(words, ' ')
+  proof join_lacks(words, ' ', '\n')
+  words.join(" ")
+}
+
+pub spec fn shows_test(words: [[u8]], test: Test) -> Bool {
+  words.size == 4
+    and words[0] == test.name
+    and spells(words[1], test.point.load)
+    and spells(words[2], test.point.angle)
+    and spells(words[3], test.force)
 }
 
 // A slope may be very large or very small, so it has nine significant digits and not fixed places.
