@@ -61,7 +61,7 @@ spec fn shows_slope(word: [u8], value: F64, has_run: Bool) -> Bool {
 }
 
 // The word is the number with all six places, but for zeros at the end of those, and a bare point.
-spec fn spells(word: [u8], millionths: Int) -> Bool {
+pub spec fn spells(word: [u8], millionths: Int) -> Bool {
   full = fixed_point_text(millionths, 6)
   word.is_prefix_of(full)
     and word.size >= full.size - 7
@@ -187,7 +187,7 @@ fn slope(value: F64?) -> SlopeWord {
 
 pub fn quantity(millionths: Int) -> Text {
   claim spells(result, millionths)
-  claim is_word(result)
+  claim is_word(result) and not result.has('@')
   claim if -100_000_000_000_000 <= millionths <= 100_000_000_000_000 { result.size <= 17 }
 
   decimal.text(millionths, places).without_trailing_zeros()

@@ -1,0 +1,27 @@
+part of pool
+
+proof fn names_differ(one: SetPoint, other: SetPoint, name: [u8]) {
+  require is_named(one, name), is_named(other, name)
+  claim one == other
+
+  spells_one_number(name.parts('@')[0], one.load, other.load)
+  spells_one_number(name.parts('@')[1], one.angle, other.angle)
+}
+
+proof fn spells_one_number(word: [u8], a: Int, b: Int) {
+  require spells(word, a), spells(word, b)
+  claim a == b
+
+  spec of_a = fixed_point_text(a, 6)
+  spec of_b = fixed_point_text(b, 6)
+  has_one_point(a)
+  has_one_point(b)
+  prove of_a.size == of_b.size
+  prove of_a == of_b
+}
+
+proof fn has_one_point(millionths: Int) {
+  spec full = fixed_point_text(millionths, 6)
+  claim full.size >= 8
+  claim every at, byte in full { (byte == '.') == (at == full.size - 7) }
+}
