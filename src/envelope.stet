@@ -3,8 +3,8 @@ import ./coverage { covers, is_among }
 import ./gaps { Limits }
 import ./measurements { Force, Name, Test }
 import ./plane { Point }
-import ./pooling { Pooling }
-import ./pool { Pool, Steps }
+import ./pooling { Pooling, are_within, stays_within_tests, tests_behind }
+import ./pool { Pool, Steps, are_pools_of }
 import ./region { Region }
 import ./repeats { is_middle, standing_tests }
 import ./scale { Scale }
@@ -35,6 +35,9 @@ pub type Envelope {
   claim every row in @rows { @tests.has(row.point) }
   claim every point, test in @tests { is_middle(test, @rows.filter(row => row.point == point)) }
   claim every triangle in @triangles { has_real_corners(triangle, @tests) }
+  claim if @pooling is some(pooling) {
+    pooling.limits == @limits and are_pools_of(pooling.pools, @rows, pooling.steps)
+  }
   // The triangles leave no hole among the tests.
   claim covers(@triangles, @tests.keys())
   // The region has every test's point and every triangle that isn't a gap, and nothing else.
@@ -62,6 +65,11 @@ pub NoTriangles is Shown {
 
 pub fn Envelope.new(rows: [Test], limits: Limits, steps: Steps? = none) -> Envelope {
   claim if succeeds { result.rows == rows and result.limits == limits }
+  claim if succeeds {
+    if result.pooling is some(pooling) { steps == some(pooling.steps) } else { steps is none }
+  }
+
+  claim if succeeds and standing_tests(rows) returns standing { identical(result.tests, standing) }
 
   // It has all the triangles that `delaunay` finds, and no others.
   claim if succeeds { Scale.of_points(result.tests.keys()) == result.scale }
@@ -145,14 +153,42 @@ pub fn Envelope.answer(self, point: Point) -> Answer {
     }
   }
 
+  // A blend is pooled just where a usable triangle of pools holds the point, and by the largest.
+  claim if result is :pooled(force, triangle, names) {
+    @pooling is some(pooling)
+      and pooling.can_use(triangle)
+      and triangle.holds(point)
+      and triangle.is_blend(point, force)
+      and pooling.is_cited_in_order(triangle, names)
+  }
+
+  claim if @pooling is some(pooling) and result is (:blended(_, _) | :pooled(_, _, _)) {
+    every other in pooling.triangles {
+      if pooling.can_use(other) and other.holds(point) {
+        result is :pooled(_, cited, _) and other.area() <= cited.area()
+      }
+    }
+  }
+
+  // A pooled force stays within the forces of the tests behind it, which are within the limits.
+  claim if result is :pooled(force, triangle, _) and @pooling is some(pooling) {
+    tests = tests_behind(triangle, pooling.pools)
+    (any test in tests { test.force <= force })
+      and (any test in tests { test.force >= force })
+      and are_within(tests, @limits)
+  }
+
   // Just the points outside the tested region are flagged, and they're offered one that's inside.
   claim (result is :outside(_)) == not @is_tested(point)
   claim if result is :outside(nearest) { @is_tested(nearest) }
 
   if @tests.get(point) is some(test) { return :measured(test, @region.triangle_at(point, :corner)) }
   triangle = @region.triangle_at(point) else return :outside(@region.nearest(point, @scale))
+  prove @is_tested(point)
   if @pooling is some(pooling) and pooling.triangle_at(point) is some(of_pools) {
-    return :pooled(of_pools.blend(point), of_pools, pooling.names(of_pools))
+    force = of_pools.blend(point)
+    proof stays_within_tests(pooling, of_pools, force)
+    return :pooled(force, of_pools, pooling.names(of_pools))
   }
 
   :blended(triangle.blend(point), triangle)
@@ -179,5 +215,18 @@ pub proof fn nothing_is_extrapolated(envelope: Envelope, point: Point) {
   if envelope.triangles.first_where(triangle => triangle.holds(point)) is some(triangle) {
     prove every test in triangle.tests() { envelope.tests.has(test.point) }
     coverage.between_is_among(point, triangle, points)
+  }
+}
+
+// Two servers with the same rows and limits flag the same points, whatever their steps.
+pub proof fn pooling_flags_the_same_points(
+  rows: [Test],
+  limits: Limits,
+  steps: Steps,
+  point: Point,
+) {
+  claim if Envelope.new(rows, limits, steps) returns pooled
+      and Envelope.new(rows, limits, none) returns plain {
+    (pooled.answer(point) is :outside(_)) == (plain.answer(point) is :outside(_))
   }
 }

@@ -51,6 +51,17 @@ claim before handle_datagram(_, envelope, _) {
   }
 }
 
+// So are the steps that it pools by, and without them it has no pools.
+claim before handle_datagram(_, envelope, _) {
+  any cli.read<Options>(_) returned given { is_pooled_as_asked(envelope, given) }
+}
+
+spec fn is_pooled_as_asked(envelope: Envelope, options: Options) -> Bool {
+  pooling = envelope.pooling else return options.load_step is none and options.angle_step is none
+  options.load_step?.units == pooling.steps.load
+    and options.angle_step?.units == pooling.steps.angle
+}
+
 claim never uses Udp.reply except [handle_datagram]
 claim never uses Udp.send
 
@@ -127,6 +138,7 @@ fn load_envelope(options: Options) -> Envelope {
 
   claim if succeeds { result.limits.load == options.max_load_span.units }
   claim if succeeds { result.limits.angle == options.max_angle_span.units }
+  claim if succeeds { is_pooled_as_asked(result, options) }
 
   // The columns that are used have to be ASCII, so the encoding of the others doesn't matter.
   text = io.read(options.tests.path()).utf8_lossy()

@@ -30,6 +30,8 @@ pub fn Bounds.including(self, point: Point) -> Bounds {
   }
 }
 
+pub fn Bounds.joined(self, other: Bounds) -> Bounds { @including(other.low).including(other.high) }
+
 pub fn Bounds.holds(self, point: Point) -> Bool {
   @low.load <= point.load <= @high.load and @low.angle <= point.angle <= @high.angle
 }

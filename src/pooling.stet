@@ -1,21 +1,28 @@
 // All of a table's pools, and the triangles between them.
 import ./gaps { Limits }
 import ./measurements { Name, Test }
-import ./plane { Point }
-import ./pool { Pool, Steps, gather }
+import ./plane { Bounds, Point }
+import ./pool { Pool, Steps, are_pools_of, gather, touches }
 import ./region { Region }
 import ./scale { Scale }
 import ./triangle { Triangle }
-import ./triangulation { join, pieces_of }
+import ./triangulation { corners_of, join, pieces_of, triangulate }
+
+part proofs/pooling
 
 // A triangle's corners are the means of its pools.
 pub type Pooling {
   pub readonly pools: Map<Text, Pool>,
   pub readonly usable_count: Size,
+  pub readonly steps: ProofOnly<Steps>,
+  pub readonly limits: ProofOnly<Limits>,
+  pub readonly triangles: ProofOnly<List<Triangle>>,  // usable or not
   region: Region?,  // none if the means are all at one load, or at one angle
 }
+  claim every triangle in @triangles { joins_pools(triangle, @pools) }
   claim every triangle: Triangle {
-    if @region is some(region) and region.has(:triangle(triangle)) { joins_pools(triangle, @pools) }
+    (@region is some(region) and region.has(:triangle(triangle)))
+      == (@triangles.has(triangle) and are_within(tests_behind(triangle, @pools), @limits))
   }
 
 spec fn joins_pools(triangle: Triangle, pools: Map<Text, Pool>) -> Bool {
@@ -26,18 +33,77 @@ spec fn is_mean_of_one(mean: Test, pools: Map<Text, Pool>) -> Bool {
   pools.get(mean.name) is some(pool) and pool.mean == mean
 }
 
-pub fn Pooling.new(rows: [Test], steps: Steps, limits: Limits) -> Pooling {
-  pools = gather(rows, steps)
+// All the tests in the triangle's three pools.
+pub spec fn tests_behind(triangle: Triangle, pools: Map<Text, Pool>) -> [Test] {
+  tests_of(triangle.a, pools) + tests_of(triangle.b, pools) + tests_of(triangle.c, pools)
+}
 
+spec fn tests_of(mean: Test, pools: Map<Text, Pool>) -> [Test] {
+  if pools.get(mean.name) is some(pool) { pool.tests } else { [] }
+}
+
+pub spec fn are_within(tests: [Test], limits: Limits) -> Bool {
+  every one in tests {
+    every other in tests {
+      one.point.load - other.point.load <= limits.load
+        and one.point.angle - other.point.angle <= limits.angle
+    }
+  }
+}
+
+pub spec fn Pooling.can_use(self, triangle: Triangle) -> Bool {
+  @triangles.has(triangle)
+    and joins_pools(triangle, @pools)
+    and are_within(tests_behind(triangle, @pools), @limits)
+}
+
+pub fn Pooling.new(rows: [Test], steps: Steps, limits: Limits) -> Pooling {
+  claim result.steps == steps
+    and result.limits == limits
+    and are_pools_of(result.pools, rows, steps)
+
+  // It has all the triangles that `delaunay` finds among the means, and no others.
+  claim if means_of(result.pools) returns means {
+    match Scale.of_points(means.keys()) {
+      some(scale) => if triangulate(means, scale) returns corners {
+        corners_of(result.triangles) == corners
+      }
+      none => result.triangles.is_empty()
+    }
+  }
+
+  pools = gather(rows, steps)
   means = means_of(pools)
-  scale = Scale.of_points(means.keys()) else return Pooling { pools, usable_count: 0, region: none }
-  triangles = join(means, scale)
+  scale = Scale.of_points(means.keys())
+  triangles: List<Triangle> = if scale is some(ranges) { join(means, ranges) } else { [] }
   prove every triangle in triangles { joins_pools(triangle, pools) } by {
     prove every mean in triangle.tests() { means.has(mean.point) and means[mean.point] == mean }
   }
 
   usable = triangles.filter(triangle => is_usable(triangle, pools, limits))
-  Pooling { pools, usable_count: usable.size, region: Region(pieces_of(usable, means), scale) }
+  prove every triangle: Triangle {
+    usable.has(triangle)
+      == (triangles.has(triangle) and are_within(tests_behind(triangle, pools), limits))
+  }
+
+  region: Region? = if scale is some(ranges) {
+    Region(pieces_of(usable, means), ranges)
+  } else {
+    none
+  }
+
+  prove every triangle: Triangle {
+    (region is some(built) and built.has(:triangle(triangle))) == usable.has(triangle)
+  }
+
+  Pooling {
+    pools,
+    usable_count: usable.size,
+    steps: proof_only(steps),
+    limits: proof_only(limits),
+    triangles: proof_only(triangles),
+    region,
+  }
 }
 
 // A mean rounds as its tests do, so no two are at one point.
@@ -50,21 +116,37 @@ fn means_of(pools: Map<Text, Pool>) -> Map<Point, Test> {
 
 // It's the tests that count, since they can be further apart than their means.
 fn is_usable(triangle: Triangle, pools: Map<Text, Pool>, limits: Limits) -> Bool {
-  var bounds = pools[triangle.a.name].bounds
-  for other in [pools[triangle.b.name].bounds, pools[triangle.c.name].bounds] {
-    bounds = bounds.including(other.low).including(other.high)
-  }
+  proved require joins_pools(triangle, pools)
+  claim result == are_within(tests_behind(triangle, pools), limits)
 
+  a = pools[triangle.a.name]
+  b = pools[triangle.b.name]
+  c = pools[triangle.c.name]
+  proof joined_bounds_fit(a.bounds, a.tests, b.bounds, b.tests)
+  proof joined_bounds_fit(a.bounds.joined(b.bounds), a.tests + b.tests, c.bounds, c.tests)
+  bounds = a.bounds.joined(b.bounds).joined(c.bounds)
+  prove tests_behind(triangle, pools) == a.tests + b.tests + c.tests
+  proof spread_decides(bounds, tests_behind(triangle, pools), limits)
   bounds.high.load - bounds.low.load <= limits.load
     and bounds.high.angle - bounds.low.angle <= limits.angle
 }
 
 // The largest usable triangle that holds the point.
-pub fn Pooling.triangle_at(self, point: Point) -> Triangle? { (try @region).triangle_at(point) }
+pub fn Pooling.triangle_at(self, point: Point) -> Triangle? {
+  claim if result is some(found) { @can_use(found) and found.holds(point) }
+  claim every other in @triangles {
+    if @can_use(other) and other.holds(point) {
+      result is some(found) and other.area() <= found.area()
+    }
+  }
+
+  (try @region).triangle_at(point)
+}
 
 // The order is by set point. The means could give another, as two may share a multiple in load.
 pub fn Pooling.names(self, triangle: Triangle) -> [Name; 3] {
-  claim every mean in triangle.tests() { result.has(mean.name) }
+  proved require @can_use(triangle)
+  claim @is_cited_in_order(triangle, result)
 
   means = triangle.tests().sorted_by(mean => {
     set_point = @pools[mean.name].set_point
@@ -72,4 +154,13 @@ pub fn Pooling.names(self, triangle: Triangle) -> [Name; 3] {
   })
 
   [means[0].name, means[1].name, means[2].name]
+}
+
+pub spec fn Pooling.is_cited_in_order(self, triangle: Triangle, names: [Name; 3]) -> Bool {
+  (every mean in triangle.tests() { names.has(mean.name) }) and every at in 1..3 {
+    @pools.get(names[at - 1]) is some(earlier)
+      and @pools.get(names[at]) is some(later)
+      and (earlier.set_point.load, earlier.set_point.angle)
+        <= (later.set_point.load, later.set_point.angle)
+  }
 }
