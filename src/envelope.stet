@@ -194,7 +194,11 @@ pub fn Envelope.answer(self, point: Point) -> Answer {
   :blended(triangle.blend(point), triangle)
 }
 
-pub fn Envelope.pool_named(self, name: Str) -> read Pool? { (try @pooling).pools.get(name) }
+pub fn Envelope.pool_named(self, name: Str) -> read Pool? {
+  claim result == if @pooling is some(pooling) { pooling.pools.get(name) } else { none }
+
+  (try @pooling).pools.get(name)
+}
 
 // A point that's among the tests is only flagged if it's in a triangle that's too long.
 pub proof fn only_gaps_are_refused(envelope: Envelope, point: Point) {

@@ -139,6 +139,7 @@ fn load_envelope(options: Options) -> Envelope {
   claim if succeeds { result.limits.load == options.max_load_span.units }
   claim if succeeds { result.limits.angle == options.max_angle_span.units }
   claim if succeeds { is_pooled_as_asked(result, options) }
+  claim if succeeds and result.pooling is none { result.rows.all_distinct(row => row.point) }
 
   // The columns that are used have to be ASCII, so the encoding of the others doesn't matter.
   text = io.read(options.tests.path()).utf8_lossy()

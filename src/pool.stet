@@ -224,3 +224,23 @@ pub proof fn each_row_is_pooled_once(
     prove pool.set_point == steps.set_point(row.point)
   }
 }
+
+// No two pools have their means at one point, so each can be a corner.
+pub proof fn means_differ(
+  pools: Map<Text, Pool>,
+  rows: [Test],
+  steps: Steps,
+  one: Text,
+  other: Text,
+) {
+  require are_pools_of(pools, rows, steps), pools.has(one), pools.has(other)
+  require pools[one].mean.point == pools[other].mean.point
+  claim one == other
+
+  spec a = pools[one]
+  spec b = pools[other]
+  mean_rounds_alike(a, rows, steps)
+  mean_rounds_alike(b, rows, steps)
+  rounds_one_way(a.mean.point.load, steps.load, a.set_point.load, b.set_point.load)
+  rounds_one_way(a.mean.point.angle, steps.angle, a.set_point.angle, b.set_point.angle)
+}

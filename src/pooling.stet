@@ -106,10 +106,11 @@ pub fn Pooling.new(rows: [Test], steps: Steps, limits: Limits) -> Pooling {
   }
 }
 
-// A mean rounds as its tests do, so no two are at one point.
+// No mean replaces another, by `pool.means_differ`.
 fn means_of(pools: Map<Text, Pool>) -> Map<Point, Test> {
   proved require every name, pool in pools { pool.mean.name == name }
   claim every point, mean in result { mean.point == point and is_mean_of_one(mean, pools) }
+  claim every _, pool in pools { result.has(pool.mean.point) }
 
   Map.of(pools.values(), pool => (pool.mean.point, pool.mean))
 }

@@ -25,3 +25,23 @@ proof fn has_one_point(millionths: Int) {
   claim full.size >= 8
   claim every at, byte in full { (byte == '.') == (at == full.size - 7) }
 }
+
+// A mean is between its tests, and so rounds as they do.
+proof fn mean_rounds_alike(pool: Pool, rows: [Test], steps: Steps) {
+  require has_its_rows(pool, rows, steps)
+  claim rounds_to(pool.mean.point.load, steps.load, pool.set_point.load)
+  claim rounds_to(pool.mean.point.angle, steps.angle, pool.set_point.angle)
+
+  prove every test in pool.tests { steps.set_point(test.point) == pool.set_point }
+  prove every test in pool.tests {
+    rounds_to(test.point.load, steps.load, pool.set_point.load)
+      and rounds_to(test.point.angle, steps.angle, pool.set_point.angle)
+  }
+}
+
+proof fn rounds_one_way(value: Int, step: Int, one: Int, other: Int) {
+  require step > 0, rounds_to(value, step, one), rounds_to(value, step, other)
+  claim one == other
+
+  scaling_keeps_order(one / step, other / step, step)
+}
