@@ -31,8 +31,8 @@ prints
 The last question falls in a gap between two groups of tests. The demo's data is made up.
 
 **The tests** are a CSV file with the columns `test`, `load`, `angle` and `force`, in any units. A
-test's name is 1 to 32 printable ASCII characters with no spaces. Names and points must be unique,
-and the points can't all be on one line.
+test's name is 1 to 32 printable ASCII characters with no spaces. Names must be unique, and so must
+points, unless you pool the tests. The points can't all be on one line.
 
 **Check the count of tests** that the server logs as it starts, as in `tests: 37`, since a damaged
 file may load. One that's cut short loses its last rows, and a stray `"` in a note can swallow the
@@ -68,25 +68,95 @@ the force can still spoil a slope that's given, most of all when its run is bare
 `--max-load-span 2500`, that same question gets a slope by load of 9.32, where the tire's is about
 0.4.
 
+## Pooling repeats and logged sweeps
+
+Near repeats and dense sweeps make thin triangles, which have no slopes. With `--load-step` and
+`--angle-step`, the server also averages the tests into pools, and answers between those. Give both
+flags or neither.
+
+    tmp/main --tests demo/repeats.csv --port 7400 --max-load-span 15000 --max-angle-span 3 \
+      --load-step 10000 --angle-step 2
+
+logs `pools: 6, usable triangles: 4`, and then
+
+    python3 - <<'END'
+    import socket
+    client = socket.socket(type=socket.SOCK_DGRAM)
+    client.settimeout(1)
+    for request in b"ask 1\n30000 3\n19900 2.03\n25000 4.03\n", b"pool 2 20000@2 0\n":
+        client.sendto(request, ("127.0.0.1", 7400))
+        print(client.recv(65536).decode(), end="")
+    END
+
+prints
+
+    answers 1
+    pooled 12621.584243 0.266402525 3567.24411 20000@2 30000@2 30000@4
+    measured 6437 0.496828415 2492.03884 R02 R05 R12
+    blended 13793.731046 0.474377421 - R05 R06 R10
+    tests 2 3 19976.666667 2.023333 6467.333333 6437 6494
+    R01 19900 2.03 6471
+    R02 19900 2.03 6437
+    R03 20130 2.01 6494
+
+**A pool** is the tests whose loads and angles round to the same multiples of the steps, with halves
+going away from zero. It's named by those multiples, but it sits at its tests' mean load and angle,
+and has their mean force. Pools are joined into triangles as tests are. One is *usable* if all the
+tests in its three pools are within the span limits of each other.
+
+**Only blends change.** Where a usable triangle holds the point, `pooled` is sent in place of
+`blended`. A measured point still gets a measurement, with the slopes of the tests around it. A gap
+is still a gap, and the rim beyond the pools' means is still `blended`.
+
+**The force can jump** where `pooled` meets another kind of line: at each measured point, at the
+rim, and beside a triangle that isn't usable. One side has the pools' means, and the other has
+single tests with their scatter. So don't take a slope from the difference between two kinds of
+line.
+
+**Tests may share a point.** They're sorted by force and then by name, and the middle one, or the
+earlier of two, stands for that point in `measured` and `blended` lines. All count in their pool.
+
+**Choose the steps** from your test plan:
+
+- For repeats, take the largest step that every set point is a multiple of. That's 10000 for loads
+  of 20,000, 30,000 and 40,000, but 5000 for 15,000, 25,000 and 35,000. The rig has to miss by less
+  than half a step, or a set point splits into several pools.
+- Along a logged sweep, take a step that covers several samples, such as 1 for samples 0.1 apart. A
+  larger step averages out more noise, but flattens the curve and its peak. One that's under a
+  twentieth of the span limit may give no slope that way.
+- Make each span limit cover neighboring pools from end to end. Along a sweep that's a little over
+  two steps, such as 2.5 for a step of 1. The same limits decide the gaps, so if that would bridge
+  an untested stretch, take a smaller step.
+- Check the log. With repeats there should be a pool for each set point, and a large grid has nearly
+  twice as many usable triangles. With none, the server still starts, but nothing is `pooled`.
+
 ## The protocol
 
-A request is one datagram of text: the line `ask TAG`, and then up to 256 lines of `LOAD ANGLE`. The
-tag is any word of up to 64 printable ASCII characters. The reply is one datagram, of under 48 KB:
-the line `answers TAG`, and then a line for each question, in order.
+A request is one datagram of text. To ask for forces, send the line `ask TAG`, and then up to 256
+lines of `LOAD ANGLE`. The tag is any word of up to 64 printable ASCII characters. The reply is one
+datagram, of under 48 KB: the line `answers TAG`, and then a line for each question, in order.
 
 | Line | Meaning |
 |-|-|
 | `measured FORCE PER_LOAD PER_ANGLE TEST TEST TEST` | The first test was run at this very point. The slopes come from all three. |
 | `measured FORCE - - TEST` | The same, for a test with only gaps around it, which has no slopes. |
 | `blended FORCE PER_LOAD PER_ANGLE TEST TEST TEST` | The force on the plane through these three tests, and that plane's slopes. |
+| `pooled FORCE PER_LOAD PER_ANGLE POOL POOL POOL` | The same, through the means of these three pools. They're in order of their multiples: load, then angle. |
 | `outside LOAD ANGLE` | The point is beyond the tests or in a gap. This is the nearest one that isn't. |
 | `invalid` | The line wasn't two numbers as described above. |
 
-On a line with three tests, either slope or both may be `-`.
+On a line with three tests or pools, either slope or both may be `-`.
 
-A longer batch gets `error TAG more than 256 questions`, and a datagram that isn't a request gets no
-reply. Datagrams can be lost or reordered, so give each request a new tag, and send it again if no
-reply comes. Asking changes nothing.
+To see the tests in a pool, send the single line `pool TAG NAME SKIP`, where SKIP is one to nine
+digits. The reply begins with `tests TAG COUNT LOAD ANGLE FORCE LOWEST HIGHEST`: the pool's count of
+tests, its three means, and its lowest and highest force. Its tests follow in ASCII order of name,
+each as a line `TEST LOAD ANGLE FORCE`. The first SKIP are left out and at most 256 are given, so
+add 256 to SKIP for the next page. A name that isn't spelled exactly as a pool's gets
+`error TAG no such pool`, as does any name if pooling is off.
+
+A batch that's too long gets `error TAG more than 256 questions`, and a datagram that isn't a
+request gets no reply. Datagrams can be lost or reordered, so give each request a new tag, and send
+it again if no reply comes. Asking changes nothing.
 
 If the system won't send a reply, the server goes on, and writes a line on standard error such as
 `couldn't send a reply to 127.0.0.1:50412: refused`.
@@ -95,8 +165,9 @@ If the system won't send a reply, the server goes on, and writes a line on stand
 
 For any tests that were loaded, and any question:
 
-- A question at a measured point gets exactly that test, and no other point is called measured. It
-  cites a triangle if, and only if, it's a corner of one that isn't a gap.
+- A question at a measured point gets exactly a test that was run there, which is the middle one if
+  there are several. No other point is called measured. It cites a triangle if, and only if, it's a
+  corner of one that isn't a gap.
 - A blend cites three real tests that surround the point and are within the span limits of each
   other. Its force is their weighted average to the nearest millionth, and is never below or above
   all three.
@@ -113,6 +184,22 @@ For any tests that were loaded, and any question:
   it's in a triangle that's too long, which rests on the check for holes below.
 - The span limits are the values that were read from the two flags.
 - The point that's offered instead is never itself outside.
+
+With pooling:
+
+- The same points are flagged as outside as without it. The steps are the values that were read from
+  the two flags. Without them there are no pools, and no two tests share a point.
+- Each test is in exactly one pool, once, and that pool's name is the multiples that it rounds to. A
+  pool's means are exact to the millionth, with halves to even. Its lowest and highest forces
+  are its tests' own, and its tests are in order of name. No two pools' means are at one point.
+- A point that would be blended is pooled if, and only if, a usable triangle holds it. The largest
+  is cited, with its pools in order. The server keeps every usable triangle that the triangulation
+  gives.
+- A pooled force is the weighted average of the three means, to the nearest millionth. It's never
+  below or above all the tests in those pools, which are all within the span limits of each other.
+  What's proved of slopes holds for it too, of the pools' means.
+- The reply to `pool` has that pool's numbers, and then just the next 256 of its tests after SKIP,
+  or all that are left. So paging lists each test once. Any other name gets the error.
 
 From the file to the socket:
 
@@ -147,11 +234,15 @@ These are only tested:
   corners. This decides which tests a blend cites, and where the gaps fall.
 - That the offered point is the nearest.
 - How close a slope's nine digits are to its exact fraction.
+- That a blend that falls halfway rounds to even, and that no number ends in needless zeros.
+- The counts that are logged, and that the order of the rows changes no answer.
 - Splitting the CSV file into rows and columns, and reading the flags.
 - That a valid table is accepted, and passes the check for holes. While it loads, overflow and
   indexes are checked at run time.
-- That the server goes on taking requests until it's told to stop, even after a reply that isn't sent.
+- That the server goes on taking requests until it's told to stop, even after a reply that isn't
+  sent.
 
 test/real_server.py compares the built server with exact fractions, and runs tables of 100,000
-tests. Those take about a second and 165 MB to load. A question in a batch then takes about 5 µs,
-but up to 30 ms if the tests form a ring or an L.
+tests. Those take about a second and 175 MB to load. A question in a batch then takes about 5 µs,
+but up to 30 ms if the tests form a ring or an L. If each test has a pool of its own, loading takes
+about two seconds and 270 MB, and a question about 8 µs.

@@ -429,3 +429,23 @@ test "pools are named in the order of their multiples, and not of their means or
       == "answers 7\npooled 0 0 0 9000@-2 9000@-1 10000@-2\n"
   })
 }
+
+const demo_repeats: [u8] = embed "../demo/repeats.csv"
+
+test "the pooling demo gives README.md's answers" {
+  with_server(demo_repeats, ("15000", "3"), ("10000", "2"), () => {
+    expect server_log(0).join("\n").contains("pools: 6, usable triangles: 4")
+    expect send("simulator", "ask 1\n30000 3\n19900 2.03\n25000 4.03\n").lines() == [
+      "answers 1",
+      "pooled 12621.584243 0.266402525 3567.24411 20000@2 30000@2 30000@4",
+      "measured 6437 0.496828415 2492.03884 R02 R05 R12",
+      "blended 13793.731046 0.474377421 - R05 R06 R10",
+    ]
+    expect send("simulator", "pool 2 20000@2 0\n").lines() == [
+      "tests 2 3 19976.666667 2.023333 6467.333333 6437 6494",
+      "R01 19900 2.03 6471",
+      "R02 19900 2.03 6437",
+      "R03 20130 2.01 6494",
+    ]
+  })
+}
