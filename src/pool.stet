@@ -1,5 +1,4 @@
 // A pool is the tests that were aimed at one load and angle.
-import ./joins { join_splits_back }
 import ./measurements { Force, Name, Test }
 import ./plane { Angle, Bounds, Load, Point }
 import ./wording { quantity, spells }
@@ -38,9 +37,7 @@ fn nearest_multiple(value: Int, step: Int) -> Int {
 pub fn SetPoint.name(self) -> Name {
   claim is_named(self, result)
 
-  words = [quantity(@load), quantity(@angle)]
-  proof join_splits_back(words, '@')
-  Name(words.join("@"))
+  Name([quantity(@load), quantity(@angle)].join("@"))
 }
 
 pub spec fn is_named(set_point: SetPoint, name: [u8]) -> Bool {
@@ -116,7 +113,6 @@ fn summarize(values: [Int]) -> Summary {
 
   lowest = values.min() else panic("a pool has a test")
   highest = values.max() else panic("a pool has a test")
-  proof sum_bounds(values, value => value, lowest, highest)
   Summary { lowest, mean: mean(values), highest }
 }
 
@@ -221,7 +217,6 @@ pub proof fn each_row_is_pooled_once(
     if pool.tests.has(row) { name == steps.set_point(row.point).name() }
   } by {
     prove pool.tests.count_of(row) > 0
-    prove pool.set_point == steps.set_point(row.point)
   }
 }
 

@@ -123,10 +123,11 @@ fn is_usable(triangle: Triangle, pools: Map<Text, Pool>, limits: Limits) -> Bool
   a = pools[triangle.a.name]
   b = pools[triangle.b.name]
   c = pools[triangle.c.name]
+  bounds = a.bounds.joined(b.bounds).joined(c.bounds)
+
+  // The rectangle fits all their tests tightly, so the furthest apart are on its sides.
   proof joined_bounds_fit(a.bounds, a.tests, b.bounds, b.tests)
   proof joined_bounds_fit(a.bounds.joined(b.bounds), a.tests + b.tests, c.bounds, c.tests)
-  bounds = a.bounds.joined(b.bounds).joined(c.bounds)
-  prove tests_behind(triangle, pools) == a.tests + b.tests + c.tests
   proof spread_decides(bounds, tests_behind(triangle, pools), limits)
   bounds.high.load - bounds.low.load <= limits.load
     and bounds.high.angle - bounds.low.angle <= limits.angle

@@ -3,7 +3,7 @@ import decimal
 import printf
 import ./envelope { Answer }
 import ./gaps { Limits }
-import ./joins { join_lacks, join_splits_back }
+import ./joins { join_lacks }
 import ./measurements { Force, Name, Test }
 import ./plane { places }
 import ./pool { Pool }
@@ -139,7 +139,6 @@ pub fn pool_line(tag: Str, pool: Pool) -> Text {
     quantity(pool.highest),
   ]
 
-  proof join_splits_back(words, ' ')
   proof join_lacks(words, ' ', '\n')
   words.join(" ")
 }
@@ -166,7 +165,6 @@ pub fn test_line(test: Test) -> Text {
     quantity(test.point.angle),
     quantity(test.force),
   ]
-  proof join_splits_back(words, ' ')
   proof join_lacks(words, ' ', '\n')
   words.join(" ")
 }

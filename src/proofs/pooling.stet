@@ -7,9 +7,6 @@ spec fn fits(bounds: Bounds, tests: [Test]) -> Bool {
 proof fn joined_bounds_fit(one: Bounds, in_one: [Test], other: Bounds, in_other: [Test]) {
   require fits(one, in_one), fits(other, in_other)
   claim fits(one.joined(other), in_one + in_other)
-
-  prove every test in in_one { (in_one + in_other).has(test) }
-  prove every test in in_other { (in_one + in_other).has(test) }
 }
 
 proof fn spread_decides(bounds: Bounds, tests: [Test], limits: Limits) {
@@ -32,7 +29,4 @@ pub proof fn stays_within_tests(pooling: Pooling, triangle: Triangle, force: Int
   spec b = pooling.pools[triangle.b.name]
   spec c = pooling.pools[triangle.c.name]
   prove tests == a.tests + b.tests + c.tests
-  prove every test in a.tests { tests.has(test) }
-  prove every test in b.tests { tests.has(test) }
-  prove every test in c.tests { tests.has(test) }
 }
