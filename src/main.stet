@@ -30,11 +30,21 @@ data Options is cli.Cli {
   load_step: Span?,      // pool the tests whose loads round to one multiple of this
   angle_step: Span?,     // and whose angles round to one multiple of this
 }
-  where load_step is not none or angle_step is none, "pooling needs --load-step too",
-    angle_step is not none or load_step is none, "pooling needs --angle-step too"
 
+data MissingStep { flag: Literal }
+
+MissingStep is Shown {
+  fn text(self) -> LogLine { "pooling needs {@flag} too" }
+}
+
+// As a `where` on Options, this check would hide from `stet needs` that only --port is listened on.
 fn Options.steps(self) -> Steps? {
-  Steps { load: (try @load_step).units, angle: (try @angle_step).units }
+  match (@load_step, @angle_step) {
+    (some(load), some(angle)) => Steps { load: load.units, angle: angle.units }
+    (some(_), none) => fail MissingStep { flag: "--angle-step" }
+    (none, some(_)) => fail MissingStep { flag: "--load-step" }
+    (none, none) => none
+  }
 }
 
 // Only what arrives is answered, from the table that was loaded, and nothing else is sent.
@@ -141,9 +151,10 @@ fn load_envelope(options: Options) -> Envelope {
   claim if succeeds { is_pooled_as_asked(result, options) }
   claim if succeeds and result.pooling is none { result.rows.all_distinct(row => row.point) }
 
+  steps = options.steps()
+
   // The columns that are used have to be ASCII, so the encoding of the others doesn't matter.
   text = io.read(options.tests.path()).utf8_lossy()
-  steps = options.steps()
   rows = measurements.parse(text, may_repeat_points: steps is not none)
   limits = Limits { load: options.max_load_span.units, angle: options.max_angle_span.units }
   Envelope(rows, limits, steps)
