@@ -245,4 +245,4 @@ These are only tested:
 test/real_server.py compares the built server with exact fractions, and runs tables of 100,000
 tests. Those take about a second and 175 MB to load. A question in a batch then takes about 5 µs,
 but up to 30 ms if the tests form a ring or an L. If each test has a pool of its own, loading takes
-about two seconds and 270 MB, and a question about 8 µs.
+about two seconds and 300 MB, and a question about 8 µs.
