@@ -26,6 +26,7 @@ pub type Envelope {
   pub readonly gap_count: Size,
   pub readonly limits: Limits,
   pub readonly pooling: Pooling?,
+  pub readonly may_mirror: Bool,
   scale: Scale,
   region: Region,
   triangles: ProofOnly<List<Triangle>>,  // with the gaps
@@ -63,7 +64,12 @@ pub NoTriangles is Shown {
   fn text(self) -> LogLine { "there must be at least three tests that aren't on one line" }
 }
 
-pub fn Envelope.new(rows: [Test], limits: Limits, steps: Steps? = none) -> Envelope {
+pub fn Envelope.new(
+  rows: [Test],
+  limits: Limits,
+  steps: Steps? = none,
+  may_mirror: Bool = false,
+) -> Envelope {
   claim if succeeds { result.rows == rows and result.limits == limits }
   claim if succeeds {
     if result.pooling is some(pooling) { steps == some(pooling.steps) } else { steps is none }
@@ -100,6 +106,7 @@ pub fn Envelope.new(rows: [Test], limits: Limits, steps: Steps? = none) -> Envel
     gap_count: triangles.size - triangle_count,
     limits,
     pooling: steps.map(given => Pooling(rows, given, limits)),
+    may_mirror,
     scale,
     region,
     triangles: proof_only(triangles),

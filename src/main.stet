@@ -1,5 +1,5 @@
 // envelope --tests FILE --port PORT --max-load-span LOAD --max-angle-span ANGLE
-//   [--load-step LOAD --angle-step ANGLE]
+//   [--load-step LOAD --angle-step ANGLE] [--mirror]
 //
 // Answers a landing gear simulator's questions about tire forces, over UDP. It listens only on this
 // machine: replies are larger than requests, so on an open network a forged sender's address could
@@ -29,6 +29,7 @@ data Options is cli.Cli {
   max_angle_span: Span,  // a triangle whose angles differ by more than this is a gap
   load_step: Span?,      // pool the tests whose loads round to one multiple of this
   angle_step: Span?,     // and whose angles round to one multiple of this
+  mirror: Bool,          // also answer at negative angles, taking the tire to be symmetric
 }
 
 data MissingStep { flag: Literal }
@@ -157,7 +158,7 @@ fn load_envelope(options: Options) -> Envelope {
   text = io.read(options.tests.path()).utf8_lossy()
   rows = measurements.parse(text, may_repeat_points: steps is not none)
   limits = Limits { load: options.max_load_span.units, angle: options.max_angle_span.units }
-  Envelope(rows, limits, steps)
+  Envelope(rows, limits, steps, may_mirror: options.mirror)
 }
 
 // A damaged file may load, and then only the count of tests shows it.

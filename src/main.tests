@@ -17,10 +17,12 @@ fn with_server(
   contents: [u8] = table_text,
   spans: (Str, Str) = ("15", "6"),
   steps: (Str, Str)? = none,
+  mirror: Bool = false,
   scenario: fn(),
 ) {
   var flags = "--tests tires.csv --port 8090 --max-load-span {spans.0} --max-angle-span {spans.1}"
   if steps is some((load, angle)) { flags += " --load-step {load} --angle-step {angle}" }
+  if mirror { flags += " --mirror" }
   scenarios.run(main, settings: flags.words().list(), files: [("tires.csv", contents)], scenario)
 }
 
@@ -447,5 +449,75 @@ test "the pooling demo gives README.md's answers" {
       "R02 19900 2.03 6437",
       "R03 20130 2.01 6494",
     ]
+  })
+}
+
+// A campaign that steers one way, with a stray test at 9 degrees.
+const one_way_table = """
+  test,load,angle,force
+  A,1000,0,0
+  B,2000,0,0
+  C,1000,2,400
+  D,2000,3,900
+  E,1500,9,1000
+  """
+
+test "a negative angle gets its twin's answer turned over, in its place in the batch" {
+  with_server(one_way_table, ("1500", "4"), mirror: true, () => {
+    expect server_log(0).join("\n").contains("tests: 5, triangles: 2, gaps: 1")
+    expect send("simulator", "ask 7\n1500 -2\n1500 2\n1500 -x\n1250 -0.5\n1250 -0\n").lines() == [
+      "answers 7",
+      "mirrored blended -500 -0.2 300 B C D",
+      "blended 500 0.2 300 B C D",
+      "invalid",
+      "mirrored blended -100 0 200 A B C",
+      "blended 0 0 200 A B C",
+    ]
+  })
+}
+
+test "a measurement is mirrored, with or without slopes" {
+  with_server(one_way_table, ("1500", "4"), mirror: true, () => {
+    expect send("simulator", "ask 7\n1000 -2\n1500 -9\n")
+      == "answers 7\nmirrored measured -400 -0.2 300 C B D\nmirrored measured -1000 - - E\n"
+  })
+}
+
+test "where the twin is outside, its nearest point is offered, turned over" {
+  with_server(one_way_table, ("1500", "4"), mirror: true, () => {
+    expect send("simulator", "ask 7\n900 -1\n1500 -8\n1500 -3\n")
+      == "answers 7\noutside 1000 -1\noutside 1500 -9\noutside 1506.09756 -2.506097\n"
+  })
+}
+
+test "a withheld slope is still a dash when it's mirrored" {
+  with_server(one_way_table, ("30000", "4"), mirror: true, () => {
+    expect send("simulator", "ask 7\n1500 -2\n") == "answers 7\nmirrored blended -500 - 300 B C D\n"
+  })
+}
+
+test "nothing is blended between a test and a mirror image" {
+  late_table = "test,load,angle,force\nF,1000,2,400\nG,2000,2,300\nH,1000,4,700"
+  with_server(late_table, ("1500", "10"), mirror: true, () => {
+    expect send("simulator", "ask 7\n1250 -2.5\n1250 -1\n1250 0\n")
+      == "answers 7\nmirrored blended -450 0.1 150 F G H\noutside 1250 -2\noutside 1250 2\n"
+  })
+}
+
+test "a pooled answer is mirrored under its pools' own names, and no pool is added" {
+  with_server(r_table, ("1040", "3"), ("1000", "2"), mirror: true, () => {
+    expect send("simulator", "ask 7\n1250 0\n1250 -0.000001\n3000 -0.000001\n").lines() == [
+      "answers 7",
+      "pooled 135 0.1 200 1000@0 1000@2 2000@0",
+      "mirrored pooled -135.0002 -0.1 200 1000@0 1000@2 2000@0",
+      "outside 2040 0",
+    ]
+    expect send("engineer", "pool 7 1000@-2 0") == "error 7 no such pool\n"
+  })
+}
+
+test "without the flag, nothing is mirrored" {
+  with_server(one_way_table, ("1500", "4"), () => {
+    expect send("simulator", "ask 7\n1500 -2\n") == "answers 7\noutside 1500 0\n"
   })
 }

@@ -3,6 +3,7 @@ import decimal
 import ./envelope { Envelope }
 import ./joins { join_splits_back }
 import ./measurements { Test }
+import ./mirror
 import ./plane { Angle, Load, Point, places }
 import ./pool { Pool }
 import ./wording { is_line, max_line_size, says, shows_test, sums_up }
@@ -123,7 +124,7 @@ fn as_lines(header: Str, answers: [Text]) -> Text {
 
 spec fn is_answer(line: [u8], envelope: Envelope, question: Point?) -> Bool {
   match question {
-    some(point) => says(line.parts(' '), envelope.answer(point), envelope.limits)
+    some(point) => says(line.parts(' '), mirror.find(envelope, point), envelope.limits)
     none => line == "invalid"
   }
 }
@@ -133,7 +134,7 @@ fn answer_line(envelope: Envelope, question: Point?) -> Text {
   claim is_line(result)
 
   point = question else return "invalid"
-  wording.line(envelope.answer(point), envelope.limits)
+  wording.line(mirror.find(envelope, point), envelope.limits)
 }
 
 // A request for the tests in a pool, but for the first `skip`.

@@ -5,12 +5,13 @@ import ./envelope { Answer }
 import ./gaps { Limits }
 import ./joins { join_lacks }
 import ./measurements { Force, Name, Test }
+import ./mirror { Finding }
 import ./plane { places }
 import ./pool { Pool }
 import ./triangle { Triangle }
 
-// The longest line is "measured", a force, two slopes and three names.
-pub const max_line_size = 160
+// The longest line is "mirrored measured", a force, two slopes and three names.
+pub const max_line_size = 169
 
 // The longest that C's "%.9g" writes is like "-1.23456789e-308". printf has no claim that says so,
 // and so each slope is checked as it's written.
@@ -20,8 +21,16 @@ fn is_word(text: [u8]) -> Bool { not text.has(' ') and not text.has('\n') }
 
 pub spec fn is_line(text: [u8]) -> Bool { text.size <= max_line_size and not text.has('\n') }
 
+pub spec fn says(words: [[u8]], finding: Finding, limits: Limits) -> Bool {
+  if finding.is_mirrored {
+    words.size > 0 and words[0] == "mirrored" and gives(words[1..], finding.answer, limits)
+  } else {
+    gives(words, finding.answer, limits)
+  }
+}
+
 // README.md's table of lines.
-pub spec fn says(words: [[u8]], answer: Answer, limits: Limits) -> Bool {
+spec fn gives(words: [[u8]], answer: Answer, limits: Limits) -> Bool {
   match answer {
     :measured(test, none) => words.size == 5
       and has_force(words, "measured", test.force)
@@ -68,12 +77,13 @@ pub spec fn spells(word: [u8], millionths: Int) -> Bool {
     and every at in word.size..full.size { full[at] == '0' or at == full.size - 7 }
 }
 
-pub fn line(answer: Answer, limits: Limits) -> Text {
-  proved require is_citable(answer)
-  claim says(result.parts(' '), answer, limits)
+pub fn line(finding: Finding, limits: Limits) -> Text {
+  proved require is_citable(finding.answer)
+  claim says(result.parts(' '), finding, limits)
   claim is_line(result)
 
-  words = words_of(answer, limits)
+  var words = words_of(finding.answer, limits)
+  if finding.is_mirrored { words.insert(0, "mirrored") }
   proof join_lacks(words, ' ', '\n')
   words.join(" ")
 }
@@ -88,9 +98,9 @@ spec fn is_citable(answer: Answer) -> Bool {
 
 fn words_of(answer: Answer, limits: Limits) -> List<Text> {
   proved require is_citable(answer)
-  claim says(result, answer, limits)
+  claim gives(result, answer, limits)
   claim every word in result { is_word(word) }
-  claim result.sum(word => word.size + 1) <= max_line_size
+  claim result.sum(word => word.size + 1) <= max_line_size - "mirrored ".size
 
   match answer {
     :measured(test, none) => ["measured", quantity(test.force), "-", "-", test.name]
