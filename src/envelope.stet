@@ -201,6 +201,11 @@ pub fn Envelope.answer(self, point: Point) -> Answer {
   :blended(triangle.blend(point), triangle)
 }
 
+// This spares the search for the nearest point, which is the slow part of an answer.
+pub fn Envelope.holds(self, point: Point) -> Bool {
+  @tests.has(point) or @region.triangle_at(point) is not none
+}
+
 pub fn Envelope.pool_named(self, name: Str) -> read Pool? {
   claim result == if @pooling is some(pooling) { pooling.pools.get(name) } else { none }
 

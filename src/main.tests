@@ -521,3 +521,36 @@ test "without the flag, nothing is mirrored" {
     expect send("simulator", "ask 7\n1500 -2\n") == "answers 7\noutside 1500 0\n"
   })
 }
+
+// Most of these were steered to negative angles, and the tire isn't symmetric.
+const two_way_table = """
+  test,load,angle,force
+  A,1000,1,100
+  B,2000,1,100
+  C,1000,-1,-300
+  D,2000,-1,-300
+  E,1000,-4,-900
+  F,3000,-4,-900
+  """
+
+test "a test at a negative angle is returned, whether or not its twin has a force" {
+  with_server(two_way_table, ("2000", "3"), mirror: true, () => {
+    expect send("simulator", "ask 7\n1000 -1\n1000 -4\n")
+      == "answers 7\nmeasured -300 0 200 C D E\nmeasured -900 0 200 E D F\n"
+  })
+}
+
+test "between tests at negative angles, a point is mirrored if it can be, and never refused" {
+  with_server(two_way_table, ("2000", "3"), mirror: true, () => {
+    expect send("simulator", "ask 7\n1100 -0.9\n1100 -2\n")
+      == "answers 7\nmirrored blended -80 0 200 A B C\nblended -500 0 200 C D E\n"
+  })
+}
+
+test "a nearest point isn't turned over to where there's no answer" {
+  // The twin's nearest point is near F, and nothing was tested opposite that.
+  with_server(two_way_table, ("2000", "3"), mirror: true, () => {
+    expect send("simulator", "ask 7\n9000 -4\n3000 -4\n")
+      == "answers 7\noutside 3000 -4\nmeasured -900 0 200 F D E\n"
+  })
+}

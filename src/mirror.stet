@@ -8,12 +8,19 @@ import ./triangle { Triangle }
 pub data Finding { answer: Answer, is_mirrored: Bool = false }
 
 pub fn find(envelope: Envelope, point: Point) -> Finding {
-  if not envelope.may_mirror or point.angle >= 0 {
-    return Finding { answer: envelope.answer(point) }
+  // A test that was run at a negative angle outranks any image.
+  if envelope.may_mirror and point.angle < 0 and not envelope.tests.has(point) {
+    image = image_of(envelope.answer(twin_of(point)))
+    :outside(offered) = image else return Finding { answer: image, is_mirrored: true }
+
+    // Such tests may also surround the point. Or they may be the nearest to its twin, and then the
+    // offer lands at a positive angle, where nothing is mirrored.
+    if not envelope.holds(point) and (offered.angle <= 0 or envelope.holds(offered)) {
+      return Finding { answer: image }
+    }
   }
 
-  image = image_of(envelope.answer(twin_of(point)))
-  Finding { answer: image, is_mirrored: image is not :outside(_) }
+  Finding { answer: envelope.answer(point) }
 }
 
 fn twin_of(point: Point) -> Point { Point { load: point.load, angle: -point.angle } }
