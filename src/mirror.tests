@@ -1,0 +1,90 @@
+// A slow model of mirroring, written from the ticket. It edits the words of the lines that a server
+// without the flag gives, and knows nothing of triangles.
+import decimal
+import ./gaps { Limits }
+import ./plane { places }
+import ./pool { Steps }
+import ./protocol
+import ./samples { Small, at }
+import ./wording { quantity }
+
+type Step = Int where 1 <= it <= 3
+type Span = Int where 2 <= it <= 9
+type FewRows = List<(Small, Small, Small)> where it.size <= 16
+
+// Three fixed rows keep the tests off one line.
+fn rows_of(drawn: FewRows) -> List<Test> {
+  numbers = [(-4, 0, 1), (3, 1, 0), (1, 4, -2)] + drawn
+  List.filled_by(numbers.size, i => {
+    (load, angle, force) = numbers[i]
+    Test { name: "T{i}", point: at(load, angle), force }
+  })
+}
+
+fn ask(envelope: Envelope, point: Point) -> List<Text> {
+  request = "ask t\n{quantity(point.load)} {quantity(point.angle)}"
+  reply = protocol.reply_to(envelope, request) else panic("that's a request")
+  reply.lines()[1].words().map(word => Text(word))
+}
+
+fn opposite(word: Str) -> Text {
+  if word == "0" or word == "-" { return word }
+  if word.strip_prefix("-") is some(digits) { digits } else { "-{word}" }
+}
+
+fn ticket_line(plain: Envelope, point: Point) -> List<Text> {
+  if point.angle >= 0 { return ask(plain, point) }
+
+  twin = ask(plain, at(point.load, -point.angle))
+  if twin[0] == "outside" { return ["outside", twin[1], opposite(twin[2])] }
+  ["mirrored", twin[0], opposite(twin[1]), opposite(twin[2])] + twin[3..]
+}
+
+fn offer_in(line: [Text]) -> Point {
+  [load, angle] = line[1..].map(word => decimal.read(word, places) else panic("it's a number"))[..]
+    else panic("it's a point")
+  at(load, angle)
+}
+
+test "a campaign that steers one way gets just the ticket's lines" (
+  drawn: FewRows,
+  step: Step?,
+  span: (Span, Span),
+) {
+  rows = rows_of(drawn).map(row => Test { ..row, point: at(row.point.load, row.point.angle.abs()) })
+  steps = step.map(size => Steps { load: size, angle: size })
+  limits = Limits { load: span.0, angle: span.1 }
+  plain = Envelope(rows, limits, steps)
+  mirroring = Envelope(rows, limits, steps, may_mirror: true)
+  for load in -5..=5 {
+    for angle in -5..=5 {
+      expect ask(mirroring, at(load, angle)) == ticket_line(plain, at(load, angle))
+    }
+  }
+}
+
+test "with tests on both sides, the ticket's line only gives way to a rule that it would break" (
+  drawn: FewRows,
+  step: Step?,
+  span: (Span, Span),
+) {
+  steps = step.map(size => Steps { load: size, angle: size })
+  limits = Limits { load: span.0, angle: span.1 }
+  plain = Envelope(rows_of(drawn), limits, steps)
+  mirroring = Envelope(rows_of(drawn), limits, steps, may_mirror: true)
+  for load in -5..=5 {
+    for angle in -5..=5 {
+      own = ask(plain, at(load, angle))
+      wanted = ticket_line(plain, at(load, angle))
+      breaks_a_rule = if wanted[0] == "outside" {
+        own[0] != "outside" or ask(mirroring, offer_in(wanted))[0] == "outside"
+      } else {
+        own[0] == "measured"
+      }
+
+      line = ask(mirroring, at(load, angle))
+      expect line == if breaks_a_rule { own } else { wanted }
+      if line[0] == "outside" { expect ask(mirroring, offer_in(line))[0] != "outside" }
+    }
+  }
+}
