@@ -24,20 +24,22 @@ def number(word):
     return int(Decimal(word).scaleb(6))
 
 
-def command(table, port, spans, steps=None):
+def command(table, port, spans, steps=None, mirror=False):
     flags = ["--max-load-span", text(spans[0]), "--max-angle-span", text(spans[1])]
     if steps:
         flags += ["--load-step", text(steps[0]), "--angle-step", text(steps[1])]
+    if mirror:
+        flags.append("--mirror")
     return [os.environ["PROGRAM"], "--tests", table, "--port", str(port), *flags]
 
 
 @contextlib.contextmanager
-def server(tests, spans, steps=None):
+def server(tests, spans, steps=None, mirror=False):
     """`tests` maps each name to a load, an angle and a force. `spans` are the two limits."""
     with open("tests.csv", "w") as table:
         table.write("test,load,angle,force\n")
         table.writelines(f"{name},{','.join(map(text, row))}\n" for name, row in tests.items())
-    arguments = command("tests.csv", PORT, spans, steps)
+    arguments = command("tests.csv", PORT, spans, steps, mirror)
     with subprocess.Popen(arguments, stdout=subprocess.PIPE) as process:
         try:
             assert process.stdout.readline().decode() == f"listening on 127.0.0.1:{PORT}\n"
@@ -271,6 +273,50 @@ def test_the_largest_datagrams_and_many_clients(_rng):
             assert list(replies) == [expected[i:] for i in range(200)]
 
 
+def twin(point):
+    return point[0], -point[1]
+
+
+def opposite(word):
+    return word if word in ("0", "-") else word[1:] if word[0] == "-" else f"-{word}"
+
+
+def turned_over(answer):
+    kind, first, second, *rest = answer
+    if kind == "outside":
+        return [kind, first, opposite(second)]
+    return ["mirrored", kind, opposite(first), opposite(second), *rest]
+
+
+def test_a_large_mirrored_table(rng, size=100_000):
+    points = [(load, abs(angle) + 1) for load, angle in (random_point(rng) for _ in range(size))]
+    tests = with_forces(points, rng)
+    spans, steps = (1200 * UNIT, 270_000), (300 * UNIT, 60_000)
+    questions = [(load, rng.randrange(1, 26 * UNIT)) for load, _ in points[:5000]] + points[:500]
+    with server(tests, spans, steps):
+        plain = ask(questions)
+    assert {answer[0] for answer in plain} == {"measured", "blended", "pooled", "outside"}
+
+    with server(tests, spans, steps, mirror=True):
+        assert ask(questions) == plain
+        assert ask(list(map(twin, questions))) == list(map(turned_over, plain))
+
+
+def test_the_longest_mirrored_reply():
+    most = 10**14 - 1
+    tests = {
+        "a" * 32: (-most, 1, most - 7),
+        "b" * 32: (most, 1, most),
+        "c" * 32: (0, 359 * UNIT, most - 11),
+    }
+    spans = 2 * most, 359 * UNIT
+    corner = tests["a" * 32][:2]
+    with server(tests, spans, mirror=True):
+        [answer] = ask([corner])
+        check_answer(tests, spans, corner, answer)
+        assert ask([twin(corner)] * BATCH, "t" * 64) == [turned_over(answer)] * BATCH
+
+
 def test_any_free_port():
     table = os.path.join(os.path.dirname(os.path.abspath(__file__)), "../demo/tires.csv")
     spans = 15_000 * UNIT, 5 * UNIT
@@ -288,3 +334,5 @@ test_large_tables(random.Random(2))
 test_the_largest_datagrams_and_many_clients(random.Random(3))
 test_large_pooled_tables(random.Random(4))
 test_the_largest_pool(random.Random(5))
+test_a_large_mirrored_table(random.Random(6))
+test_the_longest_mirrored_reply()
