@@ -71,6 +71,7 @@ pub fn Envelope.new(
   may_mirror: Bool = false,
 ) -> Envelope {
   claim if succeeds { result.rows == rows and result.limits == limits }
+  claim if succeeds { result.may_mirror == may_mirror }
   claim if succeeds {
     if result.pooling is some(pooling) { steps == some(pooling.steps) } else { steps is none }
   }
@@ -203,6 +204,8 @@ pub fn Envelope.answer(self, point: Point) -> Answer {
 
 // This spares the search for the nearest point, which is the slow part of an answer.
 pub fn Envelope.holds(self, point: Point) -> Bool {
+  claim result == @is_tested(point)
+
   @tests.has(point) or @region.triangle_at(point) is not none
 }
 

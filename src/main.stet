@@ -67,6 +67,11 @@ claim before handle_datagram(_, envelope, _) {
   any cli.read<Options>(_) returned given { is_pooled_as_asked(envelope, given) }
 }
 
+// It mirrors just if it was asked to.
+claim before handle_datagram(_, envelope, _) {
+  any cli.read<Options>(_) returned given { given.mirror == envelope.may_mirror }
+}
+
 spec fn is_pooled_as_asked(envelope: Envelope, options: Options) -> Bool {
   pooling = envelope.pooling else return options.load_step is none and options.angle_step is none
   options.load_step?.units == pooling.steps.load
@@ -150,6 +155,7 @@ fn load_envelope(options: Options) -> Envelope {
   claim if succeeds { result.limits.load == options.max_load_span.units }
   claim if succeeds { result.limits.angle == options.max_angle_span.units }
   claim if succeeds { is_pooled_as_asked(result, options) }
+  claim if succeeds { result.may_mirror == options.mirror }
   claim if succeeds and result.pooling is none { result.rows.all_distinct(row => row.point) }
 
   steps = options.steps()

@@ -1,5 +1,6 @@
 // Answers at negative angles, for a tire that's taken to be symmetric.
 import ./envelope { Answer, Envelope }
+import ./gaps { Limits }
 import ./measurements { Test }
 import ./plane { Point }
 import ./triangle { Triangle }
@@ -7,7 +8,48 @@ import ./triangle { Triangle }
 // A mirrored answer is the image of the twin's, and so is already turned to the question's side.
 pub data Finding { answer: Answer, is_mirrored: Bool = false }
 
+// The point is in the tested region, or else it may be mirrored and its twin is.
+spec fn is_answered(envelope: Envelope, point: Point) -> Bool {
+  envelope.is_tested(point)
+    or (envelope.may_mirror and point.angle < 0 and envelope.is_tested(twin_of(point)))
+}
+
 pub fn find(envelope: Envelope, point: Point) -> Finding {
+  spec is_reflected = envelope.may_mirror and point.angle < 0
+  spec twin = twin_of(point)
+
+  // Without the flag, or at an angle of 0 or more, symmetry changes nothing.
+  claim if not is_reflected { result == Finding { answer: envelope.answer(point) } }
+
+  // A force is either marked and the opposite of its twin's, or else is the point's own.
+  claim result.is_mirrored
+    == (is_reflected and envelope.is_tested(twin) and not envelope.tests.has(point))
+
+  claim if result.is_mirrored { is_image(result.answer, envelope.answer(twin)) }
+  claim if not result.is_mirrored and result.answer is not :outside(_) {
+    result.answer == envelope.answer(point)
+  }
+
+  // Symmetry never hides a measurement, refuses a tested point or offers one that it would refuse.
+  claim every row in envelope.rows {
+    if row.point == point {
+      not result.is_mirrored and result.answer is :measured(found, _) and found.point == point
+    }
+  }
+
+  claim (result.answer is :outside(_)) == not is_answered(envelope, point)
+  claim if result.answer is :outside(offered) { is_answered(envelope, offered) }
+
+  // The offer is the twin's, turned over, whenever that would be answered.
+  claim if is_reflected and result.answer is :outside(offered) {
+    envelope.answer(twin) is :outside(nearest)
+      and if is_answered(envelope, twin_of(nearest)) {
+        offered == twin_of(nearest)
+      } else {
+        result.answer == envelope.answer(point)
+      }
+  }
+
   // A test that was run at a negative angle outranks any image.
   if envelope.may_mirror and point.angle < 0 and not envelope.tests.has(point) {
     image = image_of(envelope.answer(twin_of(point)))
@@ -23,11 +65,51 @@ pub fn find(envelope: Envelope, point: Point) -> Finding {
   Finding { answer: envelope.answer(point) }
 }
 
-fn twin_of(point: Point) -> Point { Point { load: point.load, angle: -point.angle } }
+fn twin_of(point: Point) -> Point {
+  claim result.load == point.load and result.angle + point.angle == 0
+
+  Point { load: point.load, angle: -point.angle }
+}
+
+spec fn is_image(image: Answer, answer: Answer) -> Bool {
+  match answer {
+    :measured(test, none) => image is :measured(found, none) and is_test_image(found, test)
+    :measured(test, some(triangle)) => image is :measured(found, some(cited))
+      and is_test_image(found, test)
+      and is_triangle_image(cited, triangle)
+    :blended(force, triangle) =>
+      image is :blended(given, cited) and given + force == 0 and is_triangle_image(cited, triangle)
+    :pooled(force, triangle, names) => image is :pooled(given, cited, named)
+      and given + force == 0
+      and is_triangle_image(cited, triangle)
+      and named == names
+    :outside(nearest) => image == :outside(twin_of(nearest))
+  }
+}
+
+spec fn is_test_image(image: Test, test: Test) -> Bool {
+  image.name == test.name and image.point == twin_of(test.point) and image.force + test.force == 0
+}
+
+// Only the slope by load changes sign, and a slope is withheld from both or from neither.
+spec fn is_triangle_image(image: Triangle, triangle: Triangle) -> Bool {
+  is_test_image(image.a, triangle.a)
+    and is_test_image(image.b, triangle.c)
+    and is_test_image(image.c, triangle.b)
+    and image.gradient().per_load + triangle.gradient().per_load == 0
+    and image.gradient().per_angle == triangle.gradient().per_angle
+    and image.gradient().divisor == triangle.gradient().divisor
+    and every limits: Limits {
+      limits.has_run_in_load(image) == limits.has_run_in_load(triangle)
+        and limits.has_run_in_angle(image) == limits.has_run_in_angle(triangle)
+    }
+}
 
 // The answer that the tests would give if they'd been steered the other way. The slopes are worked
 // out from the triangle's image, so they need no rule of their own, and a zero gets no sign.
 fn image_of(answer: Answer) -> Answer {
+  claim is_image(result, answer)
+
   match answer {
     :measured(test, triangle) => :measured(test_image(test), triangle.map(triangle_image))
     :blended(force, triangle) => :blended(-force, triangle_image(triangle))
@@ -42,5 +124,7 @@ fn test_image(test: Test) -> Test {
 
 // Two corners change places, so that the three still go counterclockwise.
 fn triangle_image(triangle: Triangle) -> Triangle {
+  claim is_triangle_image(result, triangle)
+
   Triangle { a: test_image(triangle.a), b: test_image(triangle.c), c: test_image(triangle.b) }
 }

@@ -123,6 +123,8 @@ fn as_lines(header: Str, answers: [Text]) -> Text {
 }
 
 spec fn is_answer(line: [u8], envelope: Envelope, question: Point?) -> Bool {
+  opaque  // A batch only passes this on, and its proofs get lost if they look inside.
+
   match question {
     some(point) => says(line.parts(' '), mirror.find(envelope, point), envelope.limits)
     none => line == "invalid"
