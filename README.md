@@ -130,6 +130,52 @@ earlier of two, stands for that point in `measured` and `blended` lines. All cou
 - Check the log. With repeats there should be a pool for each set point, and a large grid has nearly
   twice as many usable triangles. With none, the server still starts, but nothing is `pooled`.
 
+## Steering the other way
+
+Campaigns usually steer one way. With `--mirror`, the server also answers at negative angles, by
+symmetry. **That the tire is symmetric is your assumption.** The server doesn't check it.
+
+    tmp/main --tests demo/tires.csv --port 7400 --max-load-span 15000 --max-angle-span 5 --mirror
+
+and then
+
+    python3 - <<'END'
+    import socket
+    client = socket.socket(type=socket.SOCK_DGRAM)
+    client.settimeout(1)
+    client.sendto(b"ask 1\n35000 5\n35000 -5\n80000 -2\n", ("127.0.0.1", 7400))
+    print(client.recv(65536).decode(), end="")
+    END
+
+prints
+
+    answers 1
+    blended 20590.956353 0.550727449 1743.87003 T10 T11 T18
+    mirrored blended -20590.956353 -0.550727449 1743.87003 T10 T11 T18
+    outside 99790 -2
+
+**A point's twin** has the same load and the opposite angle. A negative angle gets `mirrored` and
+then its twin's line, in which the force and the slope by load change sign. A zero has no sign, and
+the names are the twin's own, in the same order. Questions at an angle of 0 or more, `pool` requests
+and the logged counts are as without the flag.
+
+**Where the twin is outside,** the reply is a plain `outside`, with the twin's nearest point turned
+over. Nothing is blended between a test and a mirror image, so if the tests begin at 2 degrees,
+there's still no force between -2 and 2.
+
+**The force jumps at an angle of 0** if the tests have any force there. If that's 135, then just
+below 0 it's about -135.
+
+**If some tests are at negative angles,** even just a rig's misses of 0, three kinds of question are
+answered as without the flag:
+
+- One at such a test, which gets that measurement.
+- One in the tested region whose twin is outside, which gets its own blend.
+- One whose twin's nearest point, turned over, wouldn't be answered. It's offered its own nearest.
+
+Any other negative angle goes by its twin, even between such tests, so the force can jump where
+`mirrored` meets another kind of line. If a campaign covers both sides, leave the flag off.
+
 ## The protocol
 
 A request is one datagram of text. To ask for forces, send the line `ask TAG`, and then up to 256
@@ -142,7 +188,8 @@ datagram, of under 48 KB: the line `answers TAG`, and then a line for each quest
 | `measured FORCE - - TEST` | The same, for a test with only gaps around it, which has no slopes. |
 | `blended FORCE PER_LOAD PER_ANGLE TEST TEST TEST` | The force on the plane through these three tests, and that plane's slopes. |
 | `pooled FORCE PER_LOAD PER_ANGLE POOL POOL POOL` | The same, through the means of these three pools. They're in order of their multiples: load, then angle. |
-| `outside LOAD ANGLE` | The point is beyond the tests or in a gap. This is the nearest one that isn't. |
+| `mirrored LINE` | Only with `--mirror`. LINE is the twin's line, of a kind above, with the opposite force and slope by load. |
+| `outside LOAD ANGLE` | The point is beyond the tests or in a gap. This is the nearest one that isn't, or with `--mirror` it may be the twin's, turned over. |
 | `invalid` | The line wasn't two numbers as described above. |
 
 On a line with three tests or pools, either slope or both may be `-`.
@@ -163,7 +210,7 @@ If the system won't send a reply, the server goes on, and writes a line on stand
 
 ## What's proved
 
-For any tests that were loaded, and any question:
+For any tests that were loaded, and any question, without `--mirror`:
 
 - A question at a measured point gets exactly a test that was run there, which is the middle one if
   there are several. No other point is called measured. It cites a triangle if, and only if, it's a
@@ -201,6 +248,19 @@ With pooling:
 - The reply to `pool` has that pool's numbers, and then just the next 256 of its tests after SKIP,
   or all that are left. So paging lists each test once. Any other name gets the error.
 
+With `--mirror`:
+
+- The server mirrors just if the flag was read. A question at an angle of 0 or more gets the answer
+  above, and so does any other that gets a force which isn't marked `mirrored`.
+- An answer is `mirrored` if, and only if, its angle is negative, its twin is in the tested region,
+  and no test was run at its own point. A measured point still gets its own measurement.
+- It's of the twin's kind, cites the same names, and has exactly the opposite force. As exact
+  fractions, its slope by load is the opposite of the twin's, and its slope by angle is the same.
+  Each is withheld just if the twin's is.
+- A point is flagged as outside if, and only if, it isn't in the tested region and can't be
+  mirrored. The point that it's offered is never itself outside. At a negative angle, that's the
+  twin's offer, turned over, whenever that would be answered.
+
 From the file to the socket:
 
 - Each row that the CSV reader gives becomes a test, with exactly its name and numbers, or else the
@@ -235,6 +295,8 @@ These are only tested:
 - That the offered point is the nearest.
 - How close a slope's nine digits are to its exact fraction.
 - That a blend that falls halfway rounds to even, and that no number ends in needless zeros.
+- That a mirrored line's slopes have the same digits as its twin's, that a zero slope has no sign,
+  and that its tests are named in the same order.
 - The counts that are logged, and that the order of the rows changes no answer.
 - Splitting the CSV file into rows and columns, and reading the flags.
 - That a valid table is accepted, and passes the check for holes. While it loads, overflow and

@@ -554,3 +554,14 @@ test "a nearest point isn't turned over to where there's no answer" {
       == "answers 7\noutside 3000 -4\nmeasured -900 0 200 F D E\n"
   })
 }
+
+test "the mirroring demo gives README.md's answers" {
+  with_server(demo_table, ("15000", "5"), mirror: true, () => {
+    expect send("simulator", "ask 1\n35000 5\n35000 -5\n80000 -2\n").lines() == [
+      "answers 1",
+      "blended 20590.956353 0.550727449 1743.87003 T10 T11 T18",
+      "mirrored blended -20590.956353 -0.550727449 1743.87003 T10 T11 T18",
+      "outside 99790 -2",
+    ]
+  })
+}
