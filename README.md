@@ -174,7 +174,9 @@ answered as without the flag:
 - One whose twin's nearest point, turned over, wouldn't be answered. It's offered its own nearest.
 
 Any other negative angle goes by its twin, even between such tests, so the force can jump where
-`mirrored` meets another kind of line. If a campaign covers both sides, leave the flag off.
+`mirrored` meets another kind of line. And the twin's offer can be far from the nearest point that
+would be answered: with tests from 0 to -4 degrees, a question at -4.1 is offered 0. So if a
+campaign covers both sides, or only the negative one, leave the flag off.
 
 ## The protocol
 
@@ -213,20 +215,20 @@ If the system won't send a reply, the server goes on, and writes a line on stand
 For any tests that were loaded, and any question, without `--mirror`:
 
 - A question at a measured point gets exactly a test that was run there, which is the middle one if
-  there are several. No other point is called measured. It cites a triangle if, and only if, it's a
-  corner of one that isn't a gap.
+  there are several. The answer cites a triangle with that test as a corner, unless all of those are
+  gaps. No other point is called measured.
 - A blend cites three real tests that surround the point and are within the span limits of each
   other. Its force is their weighted average to the nearest millionth, and is never below or above
   all three.
-- Each slope is given if, and only if, the cited triangle's run that way is long enough. Over a
-  twentieth of the limit, its exact value never changes the force by more than the three tests
-  differ.
-- The slopes are those of the plane through the three cited tests: exact fractions, whose top and
-  bottom are then divided as floats. Within a triangle, the fractions lead from any blend to any
-  other, to within a millionth.
+- Each slope is given if, and only if, the cited triangle's run that way is long enough.
+- The slopes are those of the plane through the three cited tests. They're worked out as exact
+  fractions, and then divided as floats. What's proved of slopes below is about those fractions.
+- Following the slopes from one blend gives any other in the same triangle, to within a millionth.
+  Following a given slope for a twentieth of its span limit never changes the force by more than the
+  three tests differ.
 - On a side or a corner that triangles share, the largest that isn't a gap is the one that's cited.
 - A point is flagged as outside if, and only if, it's neither a measured point nor in a triangle
-  that's within the span limits. The server keeps every such triangle that the triangulation gives.
+  that's within the span limits. No such triangle is dropped once the tests have been joined.
 - A point that's beyond all the tests is always flagged. One that's between them is only flagged if
   it's in a triangle that's too long, which rests on the check for holes below.
 - The span limits are the values that were read from the two flags.
@@ -240,8 +242,7 @@ With pooling:
   pool's means are exact to the millionth, with halves to even. Its lowest and highest forces
   are its tests' own, and its tests are in order of name. No two pools' means are at one point.
 - A point that would be blended is pooled if, and only if, a usable triangle holds it. The largest
-  is cited, with its pools in order. The server keeps every usable triangle that the triangulation
-  gives.
+  is cited, with its pools in order. No usable triangle is dropped once the pools have been joined.
 - A pooled force is the weighted average of the three means, to the nearest millionth. It's never
   below or above all the tests in those pools, which are all within the span limits of each other.
   What's proved of slopes holds for it too, of the pools' means.
@@ -250,13 +251,13 @@ With pooling:
 
 With `--mirror`:
 
-- The server mirrors just if the flag was read. A question at an angle of 0 or more gets the answer
-  above, and so does any other that gets a force which isn't marked `mirrored`.
+- Mirroring is on if, and only if, the flag was read. It changes no answer at an angle of 0 or more.
+  A force that isn't marked `mirrored` is the one that you'd get without the flag.
 - An answer is `mirrored` if, and only if, its angle is negative, its twin is in the tested region,
   and no test was run at its own point. A measured point still gets its own measurement.
-- It's of the twin's kind, cites the same names, and has exactly the opposite force. As exact
-  fractions, its slope by load is the opposite of the twin's, and its slope by angle is the same.
-  Each is withheld just if the twin's is.
+- A mirrored answer is of the twin's kind, cites the same names, and has exactly the opposite force.
+  Its slope by load is the opposite of the twin's, and its slope by angle is the same. Each is
+  withheld just if the twin's is.
 - A point is flagged as outside if, and only if, it isn't in the tested region and can't be
   mirrored. The point that it's offered is never itself outside. At a negative angle, that's the
   twin's offer, turned over, whenever that would be answered.
@@ -276,8 +277,9 @@ From the file to the socket:
 - For each reply that the system doesn't report as sent, one line is logged. Its words are only
   tested.
 
-The proofs assume the claims of Stet's libraries, and that memory and time don't run out. They stop
-at the socket, where a datagram can still be lost.
+The proofs assume the claims of Stet's libraries, and that memory and time don't run out. Time can:
+a request that takes over 10 s of CPU time gets no reply, however often it's sent, so split it into
+smaller batches. The proofs stop at the socket, where a datagram can still be lost.
 
 These are checked at run time, and the proofs rely on the checks:
 
@@ -291,8 +293,9 @@ These are checked at run time, and the proofs rely on the checks:
 These are only tested:
 
 - That the triangles are the Delaunay ones, so that they don't overlap and have tests only at their
-  corners. This decides which tests a blend cites, and where the gaps fall.
-- That the offered point is the nearest.
+  corners. This decides which tests or pools an answer cites, and where the gaps fall.
+- That the offered point is the nearest. It may not be in two cases: beside a triangle that's
+  thinner than a millionth, and with `--mirror` if some tests are at negative angles.
 - How close a slope's nine digits are to its exact fraction.
 - That a blend that falls halfway rounds to even, and that no number ends in needless zeros.
 - That a mirrored line's slopes have the same digits as its twin's, that a zero slope has no sign,
@@ -306,5 +309,6 @@ These are only tested:
 
 test/real_server.py compares the built server with exact fractions, and runs tables of 100,000
 tests. Those take about a second and 175 MB to load. A question in a batch then takes about 5 µs,
-but up to 30 ms if the tests form a ring or an L. If each test has a pool of its own, loading takes
-about two seconds and 300 MB, and a question about 8 µs.
+but up to 30 ms if the tests form a ring, an L or a cross, or a dense sweep with only a few tests
+beside it. If each test has a pool of its own, loading takes about two seconds and 300 MB, and a
+question about 8 µs.
