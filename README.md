@@ -251,8 +251,8 @@ With pooling:
 
 With `--mirror`:
 
-- Mirroring is on if, and only if, the flag was read. It changes no answer at an angle of 0 or more.
-  A force that isn't marked `mirrored` is the one that you'd get without the flag.
+- Mirroring is on if, and only if, the flag was read. The rules above still hold for every question
+  at an angle of 0 or more, and for every force that isn't marked `mirrored`.
 - An answer is `mirrored` if, and only if, its angle is negative, its twin is in the tested region,
   and no test was run at its own point. A measured point still gets its own measurement.
 - A mirrored answer is of the twin's kind, cites the same names, and has exactly the opposite force.
