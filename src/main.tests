@@ -565,3 +565,55 @@ test "the mirroring demo gives README.md's answers" {
     ]
   })
 }
+
+// Two sweeps from 0 to 20 degrees, whose loads wobble by up to 150.
+fn w_table() -> Text {
+  var text = "test,load,angle,force\n"
+  for (name, load) in [("A", 20_000), ("B", 30_000)] {
+    for i in 0..=200 {
+      text.add("{name}{i},{load + 10 * (37 * i % 31 - 15)},{i / 10}.{i % 10},{100 * i}\n")
+    }
+  }
+
+  text
+}
+
+test "nothing is refused between two whole sweeps, with the limits that README.md advises" {
+  with_server(w_table(), ("15000", "1"), () => {
+    expect send("simulator", "ask 7\n25000 5\n").starts_with("answers 7\nblended 5000 ")
+    expect send("simulator", "ask 7\n25000 5.05\n")
+      == "answers 7\nblended 5050 0 1000 A50 A51 B50\n"
+    expect server_log(0).join("\n").contains("tests: 402, triangles: 716, gaps: 61")
+    for load in 20_200..=29_800 by 800 {
+      questions = List.filled_by(251, i => "{load} {8 * i}e-2\n")
+      lines = send("simulator", "ask 7\n{questions.join("")}").lines().map(line => Text(line))
+      expect lines.count(line => line.starts_with("blended ")) == questions.size
+    }
+  })
+}
+
+const f_table = """
+  test,load,angle,force
+  A,1000,0,0
+  B,1020,1,200
+  C,1000,2,400
+  D,2000,0,0
+  E,2020,1,400
+  F,2000,2,800
+  """
+
+test "one far test doesn't spoil an answer elsewhere" {
+  far_row = each("", "G,2000,20,1000")
+  with_server("{f_table}\n{far_row}", ("1500", "1.5"), () => {
+    expect send("simulator", "ask 7\n1500 0.8\n") == "answers 7\nblended 216.8 0.2 396 B D E\n"
+  })
+}
+
+test "the offer weighs each axis by its limit, or by its tested range if that's smaller" {
+  k_table = "test,load,angle,force\nA,1000,0,0\nB,2000,0,0\nC,1000,4,400\nG,1000,40,900"
+  (spans, offer) =
+    each((("1000", "4"), "1500 2"), (("5000", "4"), "1500 2"), (("5000", "8"), "1800 0.8"))
+  with_server(k_table, spans, () => {
+    expect send("simulator", "ask 7\n2000 4\n") == "answers 7\noutside {offer}\n"
+  })
+}
