@@ -1,5 +1,5 @@
 import ./plane { unit }
-import ./samples { Small, at, circle_depth, test_at }
+import ./samples { Small, at, circle_depth, evened, model_scale, test_at }
 
 // No two points are further apart than this.
 const no_gaps = Limits { load: 200_000_000 * unit, angle: 720 * unit }
@@ -158,6 +158,8 @@ test "with no gaps, just the points beyond all the tests are flagged" (
 data Candidate { corners: [Point; 3], is_certain: Bool }
 
 fn short_candidates(points: [Point], limits: Limits) -> List<Candidate> {
+  scale = model_scale(points, limits) else return []
+  even_points = points.map(p => evened(p, scale))
   var candidates = List<Candidate>()
   for i, a in points {
     for b in points[i + 1..] {
@@ -167,9 +169,13 @@ fn short_candidates(points: [Point], limits: Limits) -> List<Candidate> {
           corners.all(q => p.load - q.load <= limits.load and p.angle - q.angle <= limits.angle)
         })
 
-        if turn(a, b, c) > 0 and is_short and points.all(p => circle_depth(a, b, c, p) <= 0) {
-          is_certain = points.count(p => circle_depth(a, b, c, p) == 0) == 3
-          candidates.push(Candidate { corners, is_certain })
+        if turn(a, b, c) <= 0 or not is_short { continue }
+        depths = even_points.map(p => {
+          circle_depth(evened(a, scale), evened(b, scale), evened(c, scale), p)
+        })
+
+        if depths.all(depth => depth <= 0) {
+          candidates.push(Candidate { corners, is_certain: depths.count(depth => depth == 0) == 3 })
         }
       }
     }
@@ -193,9 +199,9 @@ test "with gaps, a point is answered just where three neighboring tests are clos
   load_span: Small,
   angle_span: Small,
 ) {
-  // Opposite corners make both ranges the same, so that a circle is round.
+  // Opposite corners make both ranges 8, and each limit falls on either side of that.
   tests = ([(-4, -4), (4, 4)] + pairs).map(((load, angle)) => test_at(load, angle))
-  limits = Limits { load: 8 - load_span.abs(), angle: 8 - angle_span.abs() }
+  limits = Limits { load: 6 + load_span, angle: 6 + angle_span }
   envelope = envelope_of(tests, limits) catch _ { return }
   candidates = short_candidates(envelope.tests.keys(), limits)
   for load in -5..=5 {
@@ -204,7 +210,8 @@ test "with gaps, a point is answered just where three neighboring tests are clos
       around = candidates.filter(candidate => candidate.surrounds(point))
       match envelope.answer(point) {
         :measured(_, none) | :outside(_) => expect not around.any(candidate => candidate.is_certain)
-        :measured(_, some(_)) | :blended(_, _) => expect not around.is_empty()
+        :measured(_, some(cited)) | :blended(_, cited) =>
+          expect around.any(candidate => candidate.corners.all(p => cited.has_corner(p)))
         :pooled(_, _, _) => panic("pooling is off")
       }
     }

@@ -1,7 +1,7 @@
 // A slow model of pooling, written from the ticket.
 import ./envelope { Envelope }
 import ./protocol
-import ./samples { Small, at }
+import ./samples { Small, at, model_scale }
 import ./wording { quantity }
 
 type Step = Int where 1 <= it <= 5
@@ -71,7 +71,7 @@ fn pools_in(triangle: Triangle, pools: [ModelPool]) -> List<ModelPool> {
 fn model_usable(pools: [ModelPool], limits: Limits) -> List<Triangle> {
   means = Map.of(pools, pool => (pool.mean.point, pool.mean))
   expect means.size == pools.size
-  join(means, Scale.of_points(means.keys()) else return []).filter(triangle => {
+  join(means, model_scale(means.keys(), limits) else return []).filter(triangle => {
     points = pools_in(triangle, pools).flat_map(pool => pool.tests.map(test => test.point))
     points.all(p => {
       points.all(q => p.load - q.load <= limits.load and p.angle - q.angle <= limits.angle)

@@ -1,6 +1,8 @@
 // Helpers for building test data.
+import ./gaps { Limits }
 import ./measurements { Test }
 import ./plane { Point, signed_area }
+import ./scale { Scale }
 
 // Generated points on a grid this small are often repeated, on one line or on one circle.
 pub type Small = Int where -4 <= it <= 4
@@ -9,6 +11,25 @@ pub fn at(load: Int, angle: Int) -> Point { Point { load, angle } }
 
 pub fn test_at(load: Int, angle: Int, force: Int = 0) -> Test {
   Test { name: "{load}/{angle}", point: at(load, angle), force }
+}
+
+// README.md's rule: a distance measures each axis as a share of its limit, or of its tested range
+// if that's smaller. There's none if either range is empty.
+pub fn model_scale(points: [Point], limits: Limits) -> Scale? {
+  var load = 0, angle = 0
+  for p in points {
+    for q in points {
+      load = max(load, min(p.load - q.load, limits.load))
+      angle = max(angle, min(p.angle - q.angle, limits.angle))
+    }
+  }
+
+  if load == 0 or angle == 0 { none } else { Scale { load, angle } }
+}
+
+// The same point, on axes that weigh the same.
+pub fn evened(point: Point, scale: Scale) -> Point {
+  at(point.load * scale.angle, point.angle * scale.load)
 }
 
 // The textbook determinant, for small coordinates on equal scales. It's positive if d is inside the

@@ -123,8 +123,10 @@ def test_no_answered_point_is_nearer_than_the_one_offered(rng):
     with server(tests, spans):
         offered = check_points(tests, spans, points)
 
+    scale = min(spans[0], max(loads) - min(loads)), min(spans[1], max(angles) - min(angles))
+
     def scaled(point):
-        return point[0] / (max(loads) - min(loads)), point[1] / (max(angles) - min(angles))
+        return point[0] / scale[0], point[1] / scale[1]
 
     answered = [scaled(p) for p in points + list(offered.values()) if p not in offered]
     assert 500 < len(offered) < 2500
