@@ -27,8 +27,6 @@
     tested region. Without the flag, or at an angle of 0 or more, symmetry changes nothing.
 
 ## Other rules
-- Distance, for choosing triangles and the nearest point, measures load and angle each as a share of
-  its tested range.
 - The nearest point is rounded into the tested region. Beside a triangle that's thinner than a
   millionth, it may be a corner of that triangle, and so half a step between tests from the very
   nearest place.
@@ -49,7 +47,6 @@
 - With pooling, names must still be unique, and the tests still can't all be on one line.
 - A step is read as a span limit is, so one with more than six places is refused.
 - A pool's name may be beyond the range of a load or an angle, as `0@400` is. A zero has no sign.
-- Distance, for choosing the triangles of pools, goes by the range of the pools' means.
 - On a side or a corner that triangles of pools share, the largest that's usable is cited.
 - In a `pool` request, spacing and the line's ending are free, and any one word counts as a name.
   SKIP may begin with zeros. A blank line after the request is a second line, so there's no reply.

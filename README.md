@@ -52,10 +52,22 @@ blend. Choose each from your test plan:
   slopes.
 - If a sweep is sampled densely and the other quantity wobbles, triangles skip samples. So allow
   several of those small steps, such as 1 in angle for samples 0.1 apart whose load wobbles by 3% of
-  the way to the next sweep.
+  the way to the next sweep. That answers between the sweeps, clear of the outer ones' wobble.
 
 The demo's loads step by 10,000 and its angles by up to 4, with nothing between loads of 60,000 and
 100,000. So it takes 15000 and 5. The server logs how many triangles are gaps as it starts.
+
+**Distance** measures load as a share of `--max-load-span`, or of the tested range of loads if
+that's smaller. It measures angle likewise. That chooses the triangles and the nearest point. For
+triangles of pools, the range is that of the pools' means. So:
+
+- Changing a span limit can change which tests are blended, and with them the force, the slopes and
+  the point that's offered. Even a wider limit can refuse a point that a narrower one answered.
+- While the tested range is under a limit, a new test that widens it can change answers elsewhere.
+  Beyond the limit, the range makes no difference.
+- Thin triangles along a wobbling edge can still be gaps, since they join tests that are far apart
+  along it. So a point within the wobble of an outer sweep may be refused, and the log may count
+  gaps in a campaign that has no sample missing.
 
 **A slope is withheld,** and written `-`, if the cited triangle is too thin that way. Its *run in
 load* is the longest line at one angle that fits in it: twice its area, divided by its spread in
@@ -92,7 +104,7 @@ prints
 
     answers 1
     pooled 12621.584243 0.266402525 3567.24411 20000@2 30000@2 30000@4
-    measured 6437 0.496828415 2492.03884 R02 R05 R12
+    measured 6437 - 2430.1069 R02 R04 R05
     blended 13793.731046 0.474377421 - R05 R06 R10
     tests 2 3 19976.666667 2.023333 6467.333333 6437 6494
     R01 19900 2.03 6471
@@ -294,6 +306,8 @@ These are only tested:
 
 - That the triangles are the Delaunay ones, so that they don't overlap and have tests only at their
   corners. This decides which tests or pools an answer cites, and where the gaps fall.
+- That distance is measured as described above, and that the advised limits leave no gap between
+  wobbling sweeps.
 - That the offered point is the nearest. It may not be in two cases: beside a triangle that's
   thinner than a millionth, and with `--mirror` if some tests are at negative angles.
 - How close a slope's nine digits are to its exact fraction.

@@ -79,20 +79,20 @@ pub fn Envelope.new(
   claim if succeeds and standing_tests(rows) returns standing { identical(result.tests, standing) }
 
   // It has all the triangles that `delaunay` finds, and no others.
-  claim if succeeds { Scale.of_points(result.tests.keys()) == result.scale }
+  claim if succeeds { Scale.of_points(result.tests.keys(), limits) == result.scale }
   claim if succeeds and triangulate(result.tests, result.scale) returns corners {
     corners_of(result.triangles) == corners
   }
 
   claim if fails
       and standing_tests(rows) returns standing
-      and Scale.of_points(standing.keys()) is some(scale)
+      and Scale.of_points(standing.keys(), limits) is some(scale)
       and triangulate(standing, scale) returns corners {
     corners.is_empty()
   }
 
   tests = standing_tests(rows)
-  scale = Scale.of_points(tests.keys()) else fail NoTriangles {}
+  scale = Scale.of_points(tests.keys(), limits) else fail NoTriangles {}
   triangles = join(tests, scale)
   if triangles.is_empty() { fail NoTriangles {} }
 

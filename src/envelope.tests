@@ -84,7 +84,7 @@ test "a test with only gaps around it is still returned, with no slopes" {
   expect envelope.answer(at(499, 2)) == :outside(stray.point)
 }
 
-test "nearness weighs each axis by its tested range" {
+test "under wide limits, nearness weighs each axis by its tested range" {
   envelope = envelope_of([test_at(0, 0), test_at(100_000, 0), test_at(0, 10)])
   expect envelope.answer(at(100_000, 10)) == :outside(at(50_000, 5))
 }

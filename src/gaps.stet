@@ -3,7 +3,7 @@ import ./triangle { Triangle }
 
 // The furthest apart that a triangle's tests may be. The tests can't say how far it's safe to
 // blend, so the operator has to.
-pub data Limits { load: Int, angle: Int }
+pub data Limits { load: Int, angle: Int } where load > 0, angle > 0
 
 pub fn Limits.allow(self, triangle: Triangle) -> Bool {
   claim result == every one in triangle.tests() {
@@ -40,8 +40,6 @@ pub fn Limits.sound_slopes(self, triangle: Triangle) -> (F64?, F64?) {
 pub proof fn no_slope_is_wild(limits: Limits, triangle: Triangle) {
   spec gradient = triangle.gradient()
   spec rise = spread(triangle.a.force, triangle.b.force, triangle.c.force)
-
-  require limits.load > 0, limits.angle > 0
 
   claim if limits.has_run_in_load(triangle) {
     is_tame(gradient.per_load, gradient.divisor, limits.load, rise)

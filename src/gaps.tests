@@ -4,7 +4,9 @@ import ./envelope { Envelope }
 import ./measurements { Test }
 import ./plane { Point, unit }
 import ./pool { Steps }
+import ./protocol { reply_to }
 import ./samples { at, test_at }
+import ./wording { quantity }
 
 type SweepCount = Int where 2 <= it <= 5
 type Degrees = Int where 3 <= it <= 30
@@ -58,7 +60,10 @@ test "once the tests span both limits, a far test changes no answer among them" 
   steps: Steps? = if is_pooled { Steps { load: sweep_step, angle: unit } } else { none }
   before = Envelope(wide.rows(), limits, steps)
   after = Envelope(wide.rows() + [test_at(0, far_angle * unit)], limits, steps)
-  for point in wide.questions(margin: unit) { expect after.answer(point) == before.answer(point) }
+  for point in wide.questions(margin: unit) {
+    request = "ask t\n{quantity(point.load)} {quantity(point.angle)}"
+    expect reply_to(after, request) == reply_to(before, request)
+  }
 }
 
 test "between the pools of wobbling sweeps, every answer is pooled" (campaign: Campaign) {

@@ -64,7 +64,7 @@ pub fn Pooling.new(rows: [Test], steps: Steps, limits: Limits) -> Pooling {
 
   // It has all the triangles that `delaunay` finds among the means, and no others.
   claim if means_of(result.pools) returns means {
-    match Scale.of_points(means.keys()) {
+    match Scale.of_points(means.keys(), limits) {
       some(scale) => if triangulate(means, scale) returns corners {
         corners_of(result.triangles) == corners
       }
@@ -74,8 +74,8 @@ pub fn Pooling.new(rows: [Test], steps: Steps, limits: Limits) -> Pooling {
 
   pools = gather(rows, steps)
   means = means_of(pools)
-  scale = Scale.of_points(means.keys())
-  triangles: List<Triangle> = if scale is some(ranges) { join(means, ranges) } else { [] }
+  scale = Scale.of_points(means.keys(), limits)
+  triangles: List<Triangle> = if scale is some(found) { join(means, found) } else { [] }
   prove every triangle in triangles { joins_pools(triangle, pools) } by {
     prove every mean in triangle.tests() { means.has(mean.point) and means[mean.point] == mean }
   }
@@ -86,8 +86,8 @@ pub fn Pooling.new(rows: [Test], steps: Steps, limits: Limits) -> Pooling {
       == (triangles.has(triangle) and are_within(tests_behind(triangle, pools), limits))
   }
 
-  region: Region? = if scale is some(ranges) {
-    Region(pieces_of(usable, means), ranges)
+  region: Region? = if scale is some(found) {
+    Region(pieces_of(usable, means), found)
   } else {
     none
   }

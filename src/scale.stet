@@ -1,17 +1,19 @@
-// A load and an angle have no common unit, so a distance measures each as a share of its tested
-// range. The triangles are then the same in newtons and degrees as in pounds and radians.
+// A load and an angle have no common unit, so a distance measures each as a share of its span
+// limit, or of its tested range if that's smaller. The triangles then tend to fit within both
+// limits, and are the same in newtons and degrees as in pounds and radians.
 import big { Integer }
+import ./gaps { Limits }
 import ./plane { Angle, Bounds, Load, Point, signed_area }
 
-// The width of each range.
+// A load and an angle that count as equally far.
 pub data Scale { load: Int, angle: Int } where load > 0, angle > 0
 
 // Returns none if the points have fewer than two different loads or angles.
-pub fn Scale.of_points(points: [Point]) -> Scale? {
+pub fn Scale.of_points(points: [Point], limits: Limits) -> Scale? {
   loads = points.map(point => point.load)
   angles = points.map(point => point.angle)
-  load = (try loads.max()) - (try loads.min())
-  angle = (try angles.max()) - (try angles.min())
+  load = min(limits.load, (try loads.max()) - (try loads.min()))
+  angle = min(limits.angle, (try angles.max()) - (try angles.min()))
   if load > 0 and angle > 0 { Scale { load, angle } } else { none }
 }
 

@@ -2,10 +2,17 @@ import ./plane { unit }
 import ./samples { at }
 
 test "a scale needs two loads and two angles" {
-  expect Scale.of_points([at(5, 1), at(-5, 2), at(0, 4)]) == Scale { load: 10, angle: 3 }
-  expect Scale.of_points([at(5, 1), at(5, 2)]) is none
-  expect Scale.of_points([at(4, 1), at(5, 1)]) is none
-  expect Scale.of_points([]) is none
+  limits = Limits { load: 99, angle: 99 }
+  expect Scale.of_points([at(5, 1), at(5, 2)], limits) is none
+  expect Scale.of_points([at(4, 1), at(5, 1)], limits) is none
+  expect Scale.of_points([], limits) is none
+}
+
+test "each axis is measured by its limit, or by its range if that's smaller" {
+  points = [at(5, 1), at(-5, 2), at(0, 4)]
+  expect Scale.of_points(points, Limits { load: 11, angle: 4 }) == Scale { load: 10, angle: 3 }
+  expect Scale.of_points(points, Limits { load: 9, angle: 4 }) == Scale { load: 9, angle: 3 }
+  expect Scale.of_points(points, Limits { load: 11, angle: 2 }) == Scale { load: 10, angle: 2 }
 }
 
 test "a circle is round only after each axis is scaled" {
