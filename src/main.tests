@@ -555,6 +555,34 @@ test "a nearest point isn't turned over to where there's no answer" {
   })
 }
 
+// A campaign that steers one way, with one test at a negative angle.
+const v_table = """
+  test,load,angle,force
+  A,1000,0,0
+  B,2000,0,0
+  C,1000,8,1000
+  P,1000,-2,-300
+  """
+
+test "real tests come before symmetry, which still answers beyond them" {
+  with_server(v_table, ("1500", "10"), mirror: true, () => {
+    expect send("simulator", "ask 7\n1000 -2\n1000 -1.999999\n1250 -4\n1000 -9\n").lines() == [
+      "answers 7",
+      "measured -300 0 150 P A B",
+      "blended -299.99985 0 150 A B P",
+      "mirrored blended -500 0 125 A B C",
+      "outside 1000 -8",
+    ]
+  })
+}
+
+test "real pools come before symmetry" {
+  with_server(v_table, ("1500", "10"), ("1000", "2"), mirror: true, () => {
+    expect send("simulator", "ask 7\n1250 -1\n")
+      == "answers 7\npooled -150 0 150 1000@-2 1000@0 2000@0\n"
+  })
+}
+
 test "the mirroring demo gives README.md's answers" {
   with_server(demo_table, ("15000", "5"), mirror: true, () => {
     expect send("simulator", "ask 1\n35000 5\n35000 -5\n80000 -2\n").lines() == [
