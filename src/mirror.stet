@@ -21,6 +21,11 @@ pub fn find(envelope: Envelope, point: Point) -> Finding {
   // Without the flag, or at an angle of 0 or more, symmetry changes nothing.
   claim if not is_reflected { result == Finding { answer: envelope.answer(point) } }
 
+  // Nor does it change an answer that has a force without it.
+  claim if envelope.answer(point) is not :outside(_) {
+    result == Finding { answer: envelope.answer(point) }
+  }
+
   // A force is either marked and the opposite of its twin's, or else is the point's own.
   claim result.is_mirrored
     == (is_reflected and envelope.is_tested(twin) and not envelope.tests.has(point))

@@ -21,6 +21,12 @@ fn rows_of(drawn: FewRows) -> List<Test> {
   })
 }
 
+fn without_and_with_flag(rows: [Test], step: Step?, span: (Span, Span)) -> (Envelope, Envelope) {
+  steps = step.map(size => Steps { load: size, angle: size })
+  limits = Limits { load: span.0, angle: span.1 }
+  (Envelope(rows, limits, steps), Envelope(rows, limits, steps, may_mirror: true))
+}
+
 fn ask(envelope: Envelope, point: Point) -> List<Text> {
   request = "ask t\n{quantity(point.load)} {quantity(point.angle)}"
   reply = protocol.reply_to(envelope, request) else panic("that's a request")
@@ -52,10 +58,7 @@ test "a campaign that steers one way gets just the ticket's lines" (
   span: (Span, Span),
 ) {
   rows = rows_of(drawn).map(row => Test { ..row, point: at(row.point.load, row.point.angle.abs()) })
-  steps = step.map(size => Steps { load: size, angle: size })
-  limits = Limits { load: span.0, angle: span.1 }
-  plain = Envelope(rows, limits, steps)
-  mirroring = Envelope(rows, limits, steps, may_mirror: true)
+  (plain, mirroring) = without_and_with_flag(rows, step, span)
   for load in -5..=5 {
     for angle in -5..=5 {
       expect ask(mirroring, at(load, angle)) == ticket_line(plain, at(load, angle))
@@ -68,10 +71,7 @@ test "with tests on both sides, the ticket's line only gives way to a rule that 
   step: Step?,
   span: (Span, Span),
 ) {
-  steps = step.map(size => Steps { load: size, angle: size })
-  limits = Limits { load: span.0, angle: span.1 }
-  plain = Envelope(rows_of(drawn), limits, steps)
-  mirroring = Envelope(rows_of(drawn), limits, steps, may_mirror: true)
+  (plain, mirroring) = without_and_with_flag(rows_of(drawn), step, span)
   for load in -5..=5 {
     for angle in -5..=5 {
       own = ask(plain, at(load, angle))
@@ -85,6 +85,20 @@ test "with tests on both sides, the ticket's line only gives way to a rule that 
       line = ask(mirroring, at(load, angle))
       expect line == if breaks_a_rule { own } else { wanted }
       if line[0] == "outside" { expect ask(mirroring, offer_in(line))[0] != "outside" }
+    }
+  }
+}
+
+test "the flag never changes a line that has a force without it" (
+  drawn: FewRows,
+  step: Step?,
+  span: (Span, Span),
+) {
+  (plain, mirroring) = without_and_with_flag(rows_of(drawn), step, span)
+  for load in -4..=4 {
+    for angle in -4..=4 {
+      own = ask(plain, at(load, angle))
+      if own[0] != "outside" { expect ask(mirroring, at(load, angle)) == own }
     }
   }
 }
