@@ -1,9 +1,7 @@
 # Notes
 
 ## Open questions
-- With `--mirror`, should tests at negative angles count for more than symmetry? The ticket doesn't
-  speak of such tests. Today they're only used where mirroring would break rule 1, 4 or 5. So between
-  them, a point whose twin is answered gets the mirrored force, and not their own blend.
+None.
 
 ## Rules that must always hold
 1. If I ask at a point that was measured, I get exactly a measurement that was made there.
@@ -24,7 +22,9 @@
 13. A force that comes from symmetry is always marked `mirrored`, and is exactly the opposite of its
     twin's. Rules 2, 7 and 11 hold for it of the cited tests' mirror images.
 14. I only get a mirrored answer with `--mirror`, at a negative angle, and if the twin is in the
-    tested region. Without the flag, or at an angle of 0 or more, symmetry changes nothing.
+    tested region and my own point isn't. Without the flag, or at an angle of 0 or more, symmetry
+    changes nothing.
+15. `--mirror` never changes an answer that has a force without it.
 
 ## Other rules
 - The nearest point is rounded into the tested region. Beside a triangle that's thinner than a
@@ -50,8 +50,6 @@
 - On a side or a corner that triangles of pools share, the largest that's usable is cited.
 - In a `pool` request, spacing and the line's ending are free, and any one word counts as a name.
   SKIP may begin with zeros. A blank line after the request is a second line, so there's no reply.
-- With `--mirror`, a table may still have tests at negative angles. A question at one of them gets
-  that measurement (rule 1). One among them whose twin is outside gets their own blend (rule 4).
 - If the twin's nearest point, turned over, wouldn't be answered, the question's own nearest point is
   offered (rule 5). That takes tests at negative angles.
 - The file is read once, at the start, and is taken as CSV reads it, even with no final line break

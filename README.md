@@ -166,29 +166,24 @@ prints
     mirrored blended -20590.956353 -0.550727449 1743.87003 T10 T11 T18
     outside 99790 -2
 
-**A point's twin** has the same load and the opposite angle. A negative angle gets `mirrored` and
-then its twin's line, in which the force and the slope by load change sign. A zero has no sign, and
-the names are the twin's own, in the same order. Questions at an angle of 0 or more, `pool` requests
-and the logged counts are as without the flag.
+**A point's twin** has the same load and the opposite angle. If a point at a negative angle is
+outside and its twin isn't, it gets `mirrored` and then its twin's line, in which the force and the
+slope by load change sign. A zero has no sign, and the names are the twin's own, in the same order.
+Questions at an angle of 0 or more, `pool` requests and the logged counts are as without the flag.
 
-**Where the twin is outside,** the reply is a plain `outside`, with the twin's nearest point turned
+**Real tests come first.** If some tests are at negative angles, even just a rig's misses of 0, a
+point in the tested region gets just the line that it gets without the flag, pooled or not.
+
+**Where both are outside,** the reply is a plain `outside`, with the twin's nearest point turned
 over. Nothing is blended between a test and a mirror image, so if the tests begin at 2 degrees,
 there's still no force between -2 and 2.
 
-**The force jumps at an angle of 0** if the tests have any force there. If that's 135, then just
-below 0 it's about -135.
+**The force can jump** where `mirrored` meets another kind of line, as far as the tests aren't
+symmetric. If they end at an angle of 0 with a force of 135, then just below 0 it's about -135.
 
-**If some tests are at negative angles,** even just a rig's misses of 0, three kinds of question are
-answered as without the flag:
-
-- One at such a test, which gets that measurement.
-- One in the tested region whose twin is outside, which gets its own blend.
-- One whose twin's nearest point, turned over, wouldn't be answered. It's offered its own nearest.
-
-Any other negative angle goes by its twin, even between such tests, so the force can jump where
-`mirrored` meets another kind of line. And the twin's offer can be far from the nearest point that
-would be answered: with tests from 0 to -4 degrees, a question at -4.1 is offered 0. So if a
-campaign covers both sides, or only the negative one, leave the flag off.
+**If some tests are at negative angles,** and the twin's nearest point, turned over, wouldn't be
+answered, a question is offered its own nearest. And the twin's offer can be far from the nearest
+point that would be answered: with tests from 0 to -4 degrees, a question at -4.1 is offered 0.
 
 ## The protocol
 
@@ -265,8 +260,9 @@ With `--mirror`:
 
 - Mirroring is on if, and only if, the flag was read. The rules above still hold for every question
   at an angle of 0 or more, and for every force that isn't marked `mirrored`.
+- An answer that has a force without mirroring is just the same with it.
 - An answer is `mirrored` if, and only if, its angle is negative, its twin is in the tested region,
-  and no test was run at its own point. A measured point still gets its own measurement.
+  and its own point isn't.
 - A mirrored answer is of the twin's kind, cites the same names, and has exactly the opposite force.
   Its slope by load is the opposite of the twin's, and its slope by angle is the same. Each is
   withheld just if the twin's is.

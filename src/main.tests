@@ -540,10 +540,10 @@ test "a test at a negative angle is returned, whether or not its twin has a forc
   })
 }
 
-test "between tests at negative angles, a point is mirrored if it can be, and never refused" {
+test "between tests at negative angles, a point gets their blend, whatever its twin gets" {
   with_server(two_way_table, ("2000", "3"), mirror: true, () => {
     expect send("simulator", "ask 7\n1100 -0.9\n1100 -2\n")
-      == "answers 7\nmirrored blended -80 0 200 A B C\nblended -500 0 200 C D E\n"
+      == "answers 7\nblended -280 0 200 B C D\nblended -500 0 200 C D E\n"
   })
 }
 

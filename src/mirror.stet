@@ -28,7 +28,7 @@ pub fn find(envelope: Envelope, point: Point) -> Finding {
 
   // A force is either marked and the opposite of its twin's, or else is the point's own.
   claim result.is_mirrored
-    == (is_reflected and envelope.is_tested(twin) and not envelope.tests.has(point))
+    == (is_reflected and envelope.is_tested(twin) and not envelope.is_tested(point))
 
   claim if result.is_mirrored { is_image(result.answer, envelope.answer(twin)) }
   claim if not result.is_mirrored and result.answer is not :outside(_) {
@@ -55,16 +55,14 @@ pub fn find(envelope: Envelope, point: Point) -> Finding {
       }
   }
 
-  // A test that was run at a negative angle outranks any image.
-  if envelope.may_mirror and point.angle < 0 and not envelope.tests.has(point) {
+  // Tests that were run at negative angles outrank any image.
+  if envelope.may_mirror and point.angle < 0 and not envelope.holds(point) {
     image = image_of(envelope.answer(twin_of(point)))
     :outside(offered) = image else return Finding { answer: image, is_mirrored: true }
 
-    // Such tests may also surround the point. Or they may be the nearest to its twin, and then the
-    // offer lands at a positive angle, where nothing is mirrored.
-    if not envelope.holds(point) and (offered.angle <= 0 or envelope.holds(offered)) {
-      return Finding { answer: image }
-    }
+    // Such tests may be the nearest to the twin, and then the offer lands at a positive angle,
+    // where nothing is mirrored.
+    if offered.angle <= 0 or envelope.holds(offered) { return Finding { answer: image } }
   }
 
   Finding { answer: envelope.answer(point) }

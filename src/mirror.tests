@@ -76,11 +76,8 @@ test "with tests on both sides, the ticket's line only gives way to a rule that 
     for angle in -5..=5 {
       own = ask(plain, at(load, angle))
       wanted = ticket_line(plain, at(load, angle))
-      breaks_a_rule = if wanted[0] == "outside" {
-        own[0] != "outside" or ask(mirroring, offer_in(wanted))[0] == "outside"
-      } else {
-        own[0] == "measured"
-      }
+      breaks_a_rule = own[0] != "outside"
+        or (wanted[0] == "outside" and ask(mirroring, offer_in(wanted))[0] == "outside")
 
       line = ask(mirroring, at(load, angle))
       expect line == if breaks_a_rule { own } else { wanted }
