@@ -583,6 +583,39 @@ test "real pools come before symmetry" {
   })
 }
 
+test "just past the last test at a negative angle, that edge is offered" {
+  n_table = "test,load,angle,force\nA,1000,0,0\nB,2000,0,0\nC,1000,-4,-800\nD,2000,-4,-1400"
+  with_server(n_table, ("1500", "5"), mirror: true, () => {
+    expect send("simulator", "ask 7\n1500 -4.1\n1500 2\n")
+      == "answers 7\noutside 1500 -4\noutside 1500 0\n"
+  })
+}
+
+// Nothing is answered between the image of C, at -3 degrees, and P.
+const y_table = """
+  test,load,angle,force
+  A,1000,2,0
+  B,2000,2,0
+  C,1000,3,400
+  P,1000,-6,-1200
+  Q,2000,-6,-1200
+  R,1000,-7,-1400
+  """
+
+test "the nearer of the two offers is made, and on a tie the twin's" {
+  with_server(y_table, ("1500", "2"), mirror: true, () => {
+    request = "ask 7\n1000 -4.4\n1000 -4.5\n1000 -4.6\n1000 -7.1\n1250 -2.5\n"
+    expect send("simulator", request).lines() == [
+      "answers 7",
+      "outside 1000 -3",
+      "outside 1000 -3",
+      "outside 1000 -6",
+      "outside 1000 -7",
+      "mirrored blended -200 0 400 A B C",
+    ]
+  })
+}
+
 test "the mirroring demo gives README.md's answers" {
   with_server(demo_table, ("15000", "5"), mirror: true, () => {
     expect send("simulator", "ask 1\n35000 5\n35000 -5\n80000 -2\n").lines() == [
