@@ -27,7 +27,7 @@ pub type Envelope {
   pub readonly limits: Limits,
   pub readonly pooling: Pooling?,
   pub readonly may_mirror: Bool,
-  scale: Scale,
+  pub readonly scale: Scale,
   region: Region,
   triangles: ProofOnly<List<Triangle>>,  // with the gaps
 }

@@ -45,6 +45,12 @@ pub fn find(envelope: Envelope, point: Point) -> Finding {
   claim (result.answer is :outside(_)) == not is_answered(envelope, point)
   claim if result.answer is :outside(offered) { is_answered(envelope, offered) }
 
+  // It never makes the offer further off.
+  claim if result.answer is :outside(offered) {
+    envelope.answer(point) is :outside(own)
+      and envelope.scale.separation(point, offered) <= envelope.scale.separation(point, own)
+  }
+
   // The offer is the twin's, turned over, whenever that would be answered.
   claim if is_reflected and result.answer is :outside(offered) {
     envelope.answer(twin) is :outside(nearest)

@@ -5,7 +5,7 @@ import ./gaps { Limits }
 import ./plane { places }
 import ./pool { Steps }
 import ./protocol
-import ./samples { Small, at }
+import ./samples { Small, at, evened, model_scale }
 import ./wording { quantity }
 
 type Step = Int where 1 <= it <= 3
@@ -52,6 +52,13 @@ fn offer_in(line: [Text]) -> Point {
   at(load, angle)
 }
 
+// The squared distance, by README.md's rule.
+fn distance(envelope: Envelope, from: Point, to: Point) -> Int {
+  scale = model_scale(envelope.tests.keys(), envelope.limits) else panic("it has a triangle")
+  (a, b) = (evened(from, scale), evened(to, scale))
+  (a.load - b.load).pow(2) + (a.angle - b.angle).pow(2)
+}
+
 test "a campaign that steers one way gets just the ticket's lines" (
   drawn: FewRows,
   step: Step?,
@@ -96,6 +103,24 @@ test "the flag never changes a line that has a force without it" (
     for angle in -4..=4 {
       own = ask(plain, at(load, angle))
       if own[0] != "outside" { expect ask(mirroring, at(load, angle)) == own }
+    }
+  }
+}
+
+test "the flag never makes an offer further off, and the offer is answered" (
+  drawn: FewRows,
+  step: Step?,
+  span: (Span, Span),
+) {
+  (plain, mirroring) = without_and_with_flag(rows_of(drawn), step, span)
+  for load in -5..=5 {
+    for angle in -5..=5 {
+      point = at(load, angle)
+      line = ask(mirroring, point)
+      if line[0] != "outside" { continue }
+      own = offer_in(ask(plain, point))
+      expect distance(plain, point, offer_in(line)) <= distance(plain, point, own)
+      expect ask(mirroring, offer_in(line))[0] != "outside"
     }
   }
 }

@@ -49,6 +49,13 @@ pub fn Scale.is_in_circle(self, a: Point, b: Point, c: Point, point: Point) -> B
   exact.sign() > 0
 }
 
+// The squared distance, times a constant that makes it a whole number.
+pub spec fn Scale.separation(self, a: Point, b: Point) -> Int {
+  across = (a.load - b.load) * @angle
+  up = (a.angle - b.angle) * @load
+  across * across + up * up
+}
+
 // Whether `a` is the nearer of the two to `target`. The difference of squares is factored, so that
 // it keeps its precision when the target is far from both.
 pub fn Scale.is_nearer(self, target: Point, a: Point, than: Point) -> Bool {

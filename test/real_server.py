@@ -304,6 +304,28 @@ def test_a_large_mirrored_table(rng, size=100_000):
         assert ask(list(map(twin, questions))) == list(map(turned_over, plain))
 
 
+def test_with_both_sides_no_answered_point_is_nearer_than_the_one_offered(rng):
+    def either_side():
+        return rng.randrange(120_000 * UNIT), rng.randrange(-16 * UNIT, 16 * UNIT)
+
+    tests = with_forces({either_side() for _ in range(60)}, rng)
+    points = [either_side() for _ in range(3000)]
+    spans = 25_000 * UNIT, 6 * UNIT  # Both are under the tested ranges.
+    with server(tests, spans, mirror=True):
+        lines = zip(points, ask(points))
+        offered = {p: tuple(map(number, line[1:])) for p, line in lines if line[0] == "outside"}
+        assert all(line[0] != "outside" for line in ask(list(offered.values())))
+
+    def scaled(point):
+        return point[0] / spans[0], point[1] / spans[1]
+
+    answered = [scaled(p) for p in points + list(offered.values()) if p not in offered]
+    assert sum(angle < 0 for _, angle in offered) > 300
+    for point, nearest in offered.items():
+        target = scaled(point)
+        assert dist(target, scaled(nearest)) <= min(dist(target, p) for p in answered) + 1e-6
+
+
 def test_the_longest_mirrored_reply():
     most = 10**14 - 1
     tests = {
@@ -337,4 +359,5 @@ test_the_largest_datagrams_and_many_clients(random.Random(3))
 test_large_pooled_tables(random.Random(4))
 test_the_largest_pool(random.Random(5))
 test_a_large_mirrored_table(random.Random(6))
+test_with_both_sides_no_answered_point_is_nearer_than_the_one_offered(random.Random(7))
 test_the_longest_mirrored_reply()
