@@ -25,6 +25,7 @@ None.
     tested region and my own point isn't. Without the flag, or at an angle of 0 or more, symmetry
     changes nothing.
 15. `--mirror` never changes an answer that has a force without it.
+16. `--mirror` never makes the point that I'm offered further off.
 
 ## Other rules
 - The nearest point is rounded into the tested region. Beside a triangle that's thinner than a
@@ -50,8 +51,7 @@ None.
 - On a side or a corner that triangles of pools share, the largest that's usable is cited.
 - In a `pool` request, spacing and the line's ending are free, and any one word counts as a name.
   SKIP may begin with zeros. A blank line after the request is a second line, so there's no reply.
-- If the twin's nearest point, turned over, wouldn't be answered, the question's own nearest point is
-  offered (rule 5). That takes tests at negative angles.
+- With `--mirror`, the two candidates for an offer are compared after each is rounded to millionths.
 - The file is read once, at the start, and is taken as CSV reads it, even with no final line break
   or with one inside a cell.
 - The server listens only on 127.0.0.1, with no flag to change that. Replies are larger than

@@ -174,16 +174,13 @@ Questions at an angle of 0 or more, `pool` requests and the logged counts are as
 **Real tests come first.** If some tests are at negative angles, even just a rig's misses of 0, a
 point in the tested region gets just the line that it gets without the flag, pooled or not.
 
-**Where both are outside,** the reply is a plain `outside`, with the twin's nearest point turned
-over. Nothing is blended between a test and a mirror image, so if the tests begin at 2 degrees,
-there's still no force between -2 and 2.
+**Where both are outside,** the reply is a plain `outside`. A negative angle is offered its own
+nearest point or its twin's, turned over, whichever is nearer, and on a tie the twin's. The twin's
+counts only if it would be answered. Nothing is blended between a test and a mirror image, so if the
+tests begin at 2 degrees, there's still no force between -2 and 2.
 
 **The force can jump** where `mirrored` meets another kind of line, as far as the tests aren't
 symmetric. If they end at an angle of 0 with a force of 135, then just below 0 it's about -135.
-
-**If some tests are at negative angles,** and the twin's nearest point, turned over, wouldn't be
-answered, a question is offered its own nearest. And the twin's offer can be far from the nearest
-point that would be answered: with tests from 0 to -4 degrees, a question at -4.1 is offered 0.
 
 ## The protocol
 
@@ -198,7 +195,7 @@ datagram, of under 48 KB: the line `answers TAG`, and then a line for each quest
 | `blended FORCE PER_LOAD PER_ANGLE TEST TEST TEST` | The force on the plane through these three tests, and that plane's slopes. |
 | `pooled FORCE PER_LOAD PER_ANGLE POOL POOL POOL` | The same, through the means of these three pools. They're in order of their multiples: load, then angle. |
 | `mirrored LINE` | Only with `--mirror`. LINE is the twin's line, of a kind above, with the opposite force and slope by load. |
-| `outside LOAD ANGLE` | The point is beyond the tests or in a gap. This is the nearest one that isn't, or with `--mirror` it may be the twin's, turned over. |
+| `outside LOAD ANGLE` | The point is beyond the tests or in a gap. This is the nearest one that isn't, or with `--mirror` the nearest that has a force. |
 | `invalid` | The line wasn't two numbers as described above. |
 
 On a line with three tests or pools, either slope or both may be `-`.
@@ -267,8 +264,10 @@ With `--mirror`:
   Its slope by load is the opposite of the twin's, and its slope by angle is the same. Each is
   withheld just if the twin's is.
 - A point is flagged as outside if, and only if, it isn't in the tested region and can't be
-  mirrored. The point that it's offered is never itself outside. At a negative angle, that's the
-  twin's offer, turned over, whenever that would be answered.
+  mirrored. The point that it's offered is never itself outside, and is never further off than the
+  one that's offered without mirroring. At a negative angle, it's the twin's offer, turned over, if
+  that would be answered and is no further off than the point's own. Otherwise it's the point's own.
+  These distances are compared exactly. How much each axis weighs in them is only tested.
 
 From the file to the socket:
 
@@ -304,8 +303,8 @@ These are only tested:
   corners. This decides which tests or pools an answer cites, and where the gaps fall.
 - That distance is measured as described above, and that the advised limits leave no gap between
   wobbling sweeps.
-- That the offered point is the nearest. It may not be in two cases: beside a triangle that's
-  thinner than a millionth, and with `--mirror` if some tests are at negative angles.
+- That the offered point is the nearest. It may not be beside a triangle that's thinner than a
+  millionth.
 - How close a slope's nine digits are to its exact fraction.
 - That a blend that falls halfway rounds to even, and that no number ends in needless zeros.
 - That a mirrored line's slopes have the same digits as its twin's, that a zero slope has no sign,

@@ -550,8 +550,8 @@ test "between tests at negative angles, a point gets their blend, whatever its t
 test "a nearest point isn't turned over to where there's no answer" {
   // The twin's nearest point is near F, and nothing was tested opposite that.
   with_server(two_way_table, ("2000", "3"), mirror: true, () => {
-    expect send("simulator", "ask 7\n90000 -4\n3000 -4\n")
-      == "answers 7\noutside 3000 -4\nmeasured -900 0 200 F D E\n"
+    expect send("simulator", "ask 7\n90000 -4\n9000 -4\n3000 -4\n")
+      == "answers 7\noutside 3000 -4\noutside 3000 -4\nmeasured -900 0 200 F D E\n"
   })
 }
 

@@ -51,27 +51,32 @@ pub fn find(envelope: Envelope, point: Point) -> Finding {
       and envelope.scale.separation(point, offered) <= envelope.scale.separation(point, own)
   }
 
-  // The offer is the twin's, turned over, whenever that would be answered.
+  // The offer is the twin's, turned over, unless that's refused or the point's own is nearer.
   claim if is_reflected and result.answer is :outside(offered) {
-    envelope.answer(twin) is :outside(nearest)
-      and if is_answered(envelope, twin_of(nearest)) {
-        offered == twin_of(nearest)
-      } else {
-        result.answer == envelope.answer(point)
-      }
+    envelope.answer(point) is :outside(own)
+      and envelope.answer(twin) is :outside(nearest)
+      and if is_answered(envelope, twin_of(nearest))
+          and envelope.scale.separation(twin, nearest) <= envelope.scale.separation(point, own) {
+            offered == twin_of(nearest)
+          } else {
+            offered == own
+          }
   }
 
   // Tests that were run at negative angles outrank any image.
-  if envelope.may_mirror and point.angle < 0 and not envelope.holds(point) {
-    image = image_of(envelope.answer(twin_of(point)))
-    :outside(offered) = image else return Finding { answer: image, is_mirrored: true }
-
-    // Such tests may be the nearest to the twin, and then the offer lands at a positive angle,
-    // where nothing is mirrored.
-    if offered.angle <= 0 or envelope.holds(offered) { return Finding { answer: image } }
+  if not envelope.may_mirror or point.angle >= 0 or envelope.holds(point) {
+    return Finding { answer: envelope.answer(point) }
   }
 
-  Finding { answer: envelope.answer(point) }
+  image = image_of(envelope.answer(twin_of(point)))
+  :outside(turned) = image else return Finding { answer: image, is_mirrored: true }
+  :outside(own) = envelope.answer(point) else never
+
+  // Such tests may be the nearest to the twin, and then its offer lands at a positive angle, where
+  // nothing is mirrored.
+  is_refused = turned.angle > 0 and not envelope.holds(turned)
+  is_beaten = envelope.scale.is_exactly_nearer(point, own, turned)
+  Finding { answer: :outside(if is_refused or is_beaten { own } else { turned }) }
 }
 
 fn twin_of(point: Point) -> Point {

@@ -73,7 +73,7 @@ test "a campaign that steers one way gets just the ticket's lines" (
   }
 }
 
-test "with tests on both sides, the ticket's line only gives way to a rule that it would break" (
+test "with tests on both sides, the twin's line gives way to a real force or a better offer" (
   drawn: FewRows,
   step: Step?,
   span: (Span, Span),
@@ -81,13 +81,18 @@ test "with tests on both sides, the ticket's line only gives way to a rule that 
   (plain, mirroring) = without_and_with_flag(rows_of(drawn), step, span)
   for load in -5..=5 {
     for angle in -5..=5 {
-      own = ask(plain, at(load, angle))
-      wanted = ticket_line(plain, at(load, angle))
-      breaks_a_rule = own[0] != "outside"
-        or (wanted[0] == "outside" and ask(mirroring, offer_in(wanted))[0] == "outside")
+      point = at(load, angle)
+      own = ask(plain, point)
+      wanted = ticket_line(plain, point)
+      gives_way = if own[0] == "outside" and wanted[0] == "outside" {
+        ask(mirroring, offer_in(wanted))[0] == "outside"
+          or distance(plain, point, offer_in(own)) < distance(plain, point, offer_in(wanted))
+      } else {
+        own[0] != "outside"
+      }
 
-      line = ask(mirroring, at(load, angle))
-      expect line == if breaks_a_rule { own } else { wanted }
+      line = ask(mirroring, point)
+      expect line == if gives_way { own } else { wanted }
       if line[0] == "outside" { expect ask(mirroring, offer_in(line))[0] != "outside" }
     }
   }

@@ -41,9 +41,7 @@ pub fn Scale.is_in_circle(self, a: Point, b: Point, c: Point, point: Point) -> B
 
   var exact = Integer.from_int(0)
   for (corner, area) in terms {
-    across = Integer.from_i128(i128(corner.load - point.load) * @angle)
-    up = Integer.from_i128(i128(corner.angle - point.angle) * @load)
-    exact = exact.add(across.mul(across).add(up.mul(up)).mul(Integer.from_i128(area)))
+    exact = exact.add(@exact_separation(corner, point).mul(Integer.from_i128(area)))
   }
 
   exact.sign() > 0
@@ -62,6 +60,14 @@ pub fn Scale.is_nearer(self, target: Point, a: Point, than: Point) -> Bool {
   across = F64(a.load - than.load) * F64(a.load + than.load - 2 * target.load)
   up = F64(a.angle - than.angle) * F64(a.angle + than.angle - 2 * target.angle)
   across / F64(@load).powi(2) + up / F64(@angle).powi(2) < 0.0
+}
+
+// Floats can break a tie either way, so this is for where a tie has a rule. It's too slow for a
+// search.
+pub fn Scale.is_exactly_nearer(self, target: Point, a: Point, than: Point) -> Bool {
+  claim result == (@separation(target, a) < @separation(target, than))
+
+  @exact_separation(target, a).sub(@exact_separation(target, than)).sign() < 0
 }
 
 // A tie goes to `first`.
@@ -108,4 +114,12 @@ fn Scale.squared_distance(self, a: Point, b: Point) -> F64 {
   across = F64(a.load - b.load) / F64(@load)
   up = F64(a.angle - b.angle) / F64(@angle)
   across * across + up * up
+}
+
+fn Scale.exact_separation(self, a: Point, b: Point) -> Integer {
+  claim result.value() == @separation(a, b)
+
+  across = Integer.from_i128(i128(a.load - b.load) * @angle)
+  up = Integer.from_i128(i128(a.angle - b.angle) * @load)
+  across.mul(across).add(up.mul(up))
 }

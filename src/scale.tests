@@ -31,3 +31,15 @@ test "one millionth decides, even where floats can't tell" {
   expect not scale.is_in_circle(a, b, c, at(load, angle))
   expect not scale.is_in_circle(a, b, c, at(load + 1, angle))
 }
+
+test "an exact comparison sees a tie, and a difference that's too small for floats" {
+  scale = Scale { load: 100_000_000 * unit, angle: 1 }
+  (target, a) = (at(0, 0), at(0, 360 * unit))
+  expect scale.is_exactly_nearer(target, a, at(1, 360 * unit))
+  expect not scale.is_exactly_nearer(target, at(1, 360 * unit), a)
+
+  // The sides of a 3-4-5 triangle, in tenths of each axis.
+  tenths = Scale { load: 70, angle: 30 }
+  expect not tenths.is_exactly_nearer(target, at(21, 12), at(35, 0))
+  expect not tenths.is_exactly_nearer(target, at(35, 0), at(21, 12))
+}
