@@ -678,3 +678,37 @@ test "the offer weighs each axis by its limit, or by its tested range if that's 
     expect send("simulator", "ask 7\n2000 4\n") == "answers 7\noutside {offer}\n"
   })
 }
+
+// Table V with a first column that the server has no use for.
+const numbered_table = """
+  #,test,load,angle,force
+  1,A,1000,0,0
+  2,B,2000,0,0
+  3,C,1000,8,1000
+  4,P,1000,-2,-300
+  """
+
+fn expect_refused_at(contents: [u8], line: Int) {
+  scenarios.run(main, autostart: false, files: [("tires.csv", contents)], () => {
+    process =
+      start_command("--tests tires.csv --port 8090 --max-load-span 1500 --max-angle-span 10")
+    expect process.wait_for_exit(1s) == 2
+    expect process.stdout() == "" and process.stderr().contains("line {line}:")
+  })
+}
+
+test "the server doesn't start with a row that's commented out" {
+  contents = each(
+    v_table.replace("C,", "#C,"),
+    v_table.replace("C,", " #C,"),
+    v_table.replace("C,", "\"#C\","),
+    numbered_table.replace("3,C,", "#3,C,"),
+  )
+  expect_refused_at(contents, 4)
+}
+
+test "a # in the header, or later in a row, means nothing" {
+  with_server(numbered_table.replace("3,C,", "3,#C,"), ("1500", "10"), () => {
+    expect send("simulator", "ask 7\n1000 8\n") == "answers 7\nmeasured 1000 0 125 #C A B\n"
+  })
+}
