@@ -55,6 +55,9 @@ pub fn parse(text: Str, may_repeat_points: Bool = false) -> List<Test> {
     every parse_row(_, _) returned test { result.has(test) }
   }
 
+  // None comes from a row that begins with #, whichever column is first.
+  claim every parse_row(_, reader) returned _ { not is_commented_out(reader.row) }
+
   claim before parse_row(used, _) { last read_header returned header and header == used }
 
   // csv.named_reader would refuse a name that's repeated among the other columns.
@@ -108,6 +111,12 @@ fn parse_row(header: [Text], row: csv.Reader) -> Test {
   angle = Angle.of(number(header, row, "angle")) else fail Problem.bad_number(row.line, "angle")
   force = Force.of(number(header, row, "force")) else fail Problem.bad_number(row.line, "force")
   Test { name, point: Point { load, angle }, force }
+}
+
+spec fn is_commented_out(cells: [Text]) -> Bool {
+  cells.size > 0 and any at, byte in cells[0].bytes {
+    byte == '#' and every earlier in cells[0].bytes[..at] { earlier.is_space() }
+  }
 }
 
 spec fn has_number(header: [Text], cells: [Text], column: Str, millionths: Int) -> Bool {

@@ -1,3 +1,5 @@
+import random
+
 const header = "test,load,angle,force\n"
 
 test "columns are found by name, and numbers are kept exactly" {
@@ -83,4 +85,31 @@ test "other columns may share a name" {
 test "a file may have a line break inside a cell, and none at its end" {
   expect parse("test,load,angle,force,note\na,1,2,3,\"wet\nrig\"\nb,4,5,6,dry")
     == parse("{header}a,1,2,3\nb,4,5,6\n")
+}
+
+type Padding = List<Bool> where it.size <= 3
+
+test "a # refuses a row just if it begins the first cell, in any order of columns" (
+  seed: u32,
+  padding: Padding,
+  is_quoted: Bool,
+) {
+  var rng = random.new(seed), order = [0, 1, 2, 3, 4]
+  rng.shuffle(edit order)
+  var rows: List<List<Text>> = [["test", "load", "angle", "force", "#"]]
+  for i in 0..3 { rows.push(["T#{i}", "{i}", "0", "0", "run #{i}"]) }
+
+  (row, column) = (1 + rng.below(3), each(0..5))
+  spaces = padding.map(is_tab => Text(if is_tab { "\t" } else { " " })).join("")
+  cell = "{spaces}#{rows[row][column]}"
+  rows[row][column] = if is_quoted { "\"{cell}\"" } else { cell }
+
+  said = complaint(rows.map(cells => order[..].map(at => cells[at]).join(",")).join("\n"))
+  if column == order[0] {
+    expect said.starts_with("line {row + 1}: ") and said.contains("#")
+  } else if column == 0 or column == 4 {
+    expect said == "accepted"
+  } else {
+    expect said.starts_with("line {row + 1}: the {rows[0][column]} must be a number")
+  }
 }
