@@ -26,6 +26,7 @@ None.
     changes nothing.
 15. `--mirror` never changes an answer that has a force without it.
 16. `--mirror` never makes the point that I'm offered further off.
+17. A row that begins with `#` never becomes a test.
 
 ## Other rules
 - The nearest point is rounded into the tested region. Beside a triangle that's thinner than a

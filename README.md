@@ -34,6 +34,11 @@ The last question falls in a gap between two groups of tests. The demo's data is
 test's name is 1 to 32 printable ASCII characters with no spaces. Names must be unique, and so must
 points, unless you pool the tests. The points can't all be on one line.
 
+**To drop a test, delete its row.** The file has no comments. If the first cell of any row after the
+header begins with `#`, the server doesn't start, and gives that line's number. That holds after
+spaces, in quotes, and whichever column is first. A `#` in the header or elsewhere in a row is an
+ordinary character.
+
 **Check the count of tests** that the server logs as it starts, as in `tests: 37`, since a damaged
 file may load. One that's cut short loses its last rows, and a stray `"` in a note can swallow the
 rows up to the next one. The count won't show a cut inside the very last number.
@@ -273,6 +278,8 @@ From the file to the socket:
 
 - Each row that the CSV reader gives becomes a test, with exactly its name and numbers, or else the
   server doesn't start. No two tests have the same name.
+- No test comes from a row whose first cell begins with `#`, after any spaces. The line number in
+  the complaint is only tested.
 - The reply to a request of up to 256 questions has its tag, and then one line for each question, in
   the same order. Each line is that question's own answer, as in the table above, with forces and
   points written exactly. A line is `invalid` just when its question isn't two numbers in range.

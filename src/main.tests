@@ -174,7 +174,7 @@ data OtherColumn { name: List<u8>, cell: List<u8>, places: List<u8> }
 
 fn quoted(cell: [u8]) -> List<u8> { concat(["\"", cell.replace("\"", "\"\""), "\""]) }
 
-fn table_with(others: [OtherColumn]) -> List<u8> {
+fn rows_with(others: [OtherColumn]) -> List<List<List<u8>>> {
   var rows = table_text.lines().map(line => line.split(',').map(cell => copy cell.bytes))
   for other in others {
     for place in other.places {
@@ -184,15 +184,31 @@ fn table_with(others: [OtherColumn]) -> List<u8> {
     }
   }
 
-  rows.map(row => row.join(",")).join("\n")
+  rows
 }
 
-test "other columns change nothing, wherever they are and whatever they hold" (
-  others: List<OtherColumn>,
-) {
-  with_server(table_with(others), () => {
+fn expect_others_ignored(others: [OtherColumn]) {
+  rows = rows_with(others)
+  contents = rows.map(row => row.join(",")).join("\n")
+  if rows[1][0].strip_prefix("\"") is some(first) and first.trim().starts_with("#") {
+    expect_refused_at(contents, 2 + rows[0].join(",").count(byte => byte == '\n'))
+    return
+  }
+
+  with_server(contents, () => {
     expect send("simulator", "ask 1\n12 1\n") == "answers 1\nblended 35 5 25 a b c\n"
   })
+}
+
+test "other columns change nothing, wherever they are, unless one begins a row with #" (
+  others: List<OtherColumn>,
+) {
+  expect_others_ignored(others)
+}
+
+test "a refused row's line counts the line breaks in the header" {
+  name = each("rig\nnote", "rig\r\nnote", "rig\rnote")
+  expect_others_ignored([OtherColumn { name: name.bytes, cell: "\n #wet".bytes, places: [0] }])
 }
 
 test "a full batch of long answers arrives whole" {

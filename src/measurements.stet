@@ -13,6 +13,7 @@ pub data Test { name: Name, point: Point, force: Force }
 pub type Problem =
   | missing_column(column: Text)
   | repeated_column(column: Text)
+  | commented_out(line: Int)
   | bad_name(line: Int)
   | bad_number(line: Int, column: Text)
   | repeated_name(line: Int, name: Text)
@@ -23,6 +24,7 @@ pub Problem is Shown {
     match self {
       :missing_column(column) => "there's no column named {column}"
       :repeated_column(column) => "there's more than one column named {column}"
+      :commented_out(line) => "line {line}: a row can't begin with #. To drop it, delete it"
       :bad_name(line) =>
         "line {line}: a test's name must be 1 to 32 ASCII characters, with no spaces"
       :bad_number(line, column) =>
@@ -93,6 +95,7 @@ fn read_header(edit rows: csv.Reader) -> List<Text> {
 }
 
 fn parse_row(header: [Text], row: csv.Reader) -> Test {
+  claim if succeeds { not is_commented_out(row.row) }
   claim if succeeds {
     row.row.size == header.size
       and header.find("test") is some(at)
@@ -100,6 +103,11 @@ fn parse_row(header: [Text], row: csv.Reader) -> Test {
       and has_number(header, row.row, "load", result.point.load)
       and has_number(header, row.row, "angle", result.point.angle)
       and has_number(header, row.row, "force", result.force)
+  }
+
+  // The file can't say whether that's a comment or a name.
+  if row.row.first() is some(first) and first.trim().starts_with("#") {
+    fail Problem.commented_out(row.line)
   }
 
   if row.row.size != header.size {

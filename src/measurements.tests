@@ -87,6 +87,17 @@ test "a file may have a line break inside a cell, and none at its end" {
     == parse("{header}a,1,2,3\nb,4,5,6\n")
 }
 
+test "a remark on a line of its own is refused too, by its line in the file" {
+  remark = each("#", "# wet rig", "#b,1,2", "#b,1,2,3,4", "#b,1,2,\"3\n\"")
+  expect complaint("{header}a,1,2,3\n\n{remark}\n")
+    == "line 4: a row can't begin with #. To drop it, delete it"
+}
+
+test "a row that's commented out is refused by its line, even if that spoils its quotes" {
+  row = each("#\"b\",4,5,6", " \"#b\",4,5,6")
+  expect parse("{header}a,1,2,3\n{row}\n") fails csv.ParseError { line: 3, .. }
+}
+
 type Padding = List<Bool> where it.size <= 3
 
 test "a # refuses a row just if it begins the first cell, in any order of columns" (
