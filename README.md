@@ -70,6 +70,8 @@ triangles of pools, the range is that of the pools' means. So:
   the point that's offered. Even a wider limit can refuse a point that a narrower one answered.
 - While the tested range is under a limit, a new test that widens it can change answers elsewhere.
   Beyond the limit, the range makes no difference.
+- Where four tests are exactly on one circle, as in each cell of a perfect grid, distance can't say
+  which two to join. A new test anywhere can change that choice, and so the blends in that cell.
 - Thin triangles along a wobbling edge can still be gaps, since they join tests that are far apart
   along it. So a point within the wobble of an outer sweep may be refused, and the log may count
   gaps in a campaign that has no sample missing.
@@ -309,7 +311,7 @@ These are only tested:
 - That the triangles are the Delaunay ones, so that they don't overlap and have tests only at their
   corners. This decides which tests or pools an answer cites, and where the gaps fall.
 - That distance is measured as described above, and that the advised limits leave no gap between
-  wobbling sweeps.
+  wobbling sweeps, clear of the outer ones' wobble.
 - That the offered point is the nearest. It may not be beside a triangle that's thinner than a
   millionth.
 - How close a slope's nine digits are to its exact fraction.
@@ -326,5 +328,6 @@ These are only tested:
 test/real_server.py compares the built server with exact fractions, and runs tables of 100,000
 tests. Those take about a second and 175 MB to load. A question in a batch then takes about 5 µs,
 but up to 30 ms if the tests form a ring, an L or a cross, or a dense sweep with only a few tests
-beside it. If each test has a pool of its own, loading takes about two seconds and 300 MB, and a
-question about 8 µs.
+beside it. With `--mirror`, a refusal at a negative angle takes two searches, and so up to twice as
+long. If each test has a pool of its own, loading takes about two seconds and 300 MB, and a question
+about 8 µs.
