@@ -43,8 +43,10 @@ ordinary character.
 file may load. One that's cut short loses its last rows, and a stray `"` in a note can swallow the
 rows up to the next one. The count won't show a cut inside the very last number.
 
-**Numbers,** in the file and in questions, are exact decimals with at most six places, so format
-them with `%.6f`. A load or a force is within ±100,000,000, and an angle within ±360.
+**Numbers,** in the file, the flags and the questions, are exact decimals with at most six places.
+One with more is refused and not rounded, so format them with `%.6f`. A load or a force is within
+±100,000,000, and an angle within ±360. A slope has nine significant digits, and may have an
+exponent.
 
 **A gap** is a triangle whose loads differ by more than `--max-load-span`, or whose angles differ by
 more than `--max-angle-span`. Both flags are required, since the file can't say how far it's safe to
