@@ -5,26 +5,30 @@ import server/scenarios {
 
 with scenarios
 
-const table_text = """
+const small_table = """
   test,load,angle,force
   a,10,0,0
   b,20,0,50
   c,10,4,100
   """
 
-// `spans` are the limits in load and in angle, and `steps` turn pooling on.
-fn with_server(
-  contents: [u8] = table_text,
-  spans: (Str, Str) = ("15", "6"),
-  steps: (Str, Str)? = none,
-  mirror: Bool = false,
-  scenario: fn(),
-) {
-  var flags = "--tests tires.csv --port 8090 --max-load-span {spans.0} --max-angle-span {spans.1}"
-  if steps is some((load, angle)) { flags += " --load-step {load} --angle-step {angle}" }
-  if mirror { flags += " --mirror" }
-  scenarios.run(main, settings: flags.words().list(), files: [("tires.csv", contents)], scenario)
+fn spans(load: Str, angle: Str) -> Text { "--max-load-span {load} --max-angle-span {angle}" }
+
+fn steps(load: Str, angle: Str) -> Text { "--load-step {load} --angle-step {angle}" }
+
+fn arguments_with(flags: [Text]) -> Text { "--tests tires.csv --port 8090 {flags.join(" ")}" }
+
+fn with_server(contents: [u8], flags: [Text], scenario: fn()) {
+  arguments = arguments_with(flags)
+  scenarios.run(
+    main,
+    settings: arguments.words().list(),
+    files: [("tires.csv", contents)],
+    scenario,
+  )
 }
+
+fn with_small_server(scenario: fn()) { with_server(small_table, [spans("15", "6")], scenario) }
 
 // Sends one datagram from the named client, and returns the reply, which is empty if none comes.
 fn send(client: Str, datagram: Str) -> Text {
@@ -33,7 +37,7 @@ fn send(client: Str, datagram: Str) -> Text {
 }
 
 test "a request is answered, and a stray datagram isn't" {
-  with_server(() => {
+  with_small_server(() => {
     expect send("stranger", "hello\n") == ""
     expect send("simulator", "ask 1\n20 0\n30 0\n")
       == "answers 1\nmeasured 50 5 25 b a c\noutside 20 0\n"
@@ -41,18 +45,18 @@ test "a request is answered, and a stray datagram isn't" {
 }
 
 test "a flag decides what counts as a gap" {
-  (spans, reply) = each(
-    (("10", "4"), "blended 35 5 25 a b c"),
-    (("9.999999", "4"), "outside 10 0"),
-    (("10", "3.999999"), "outside 10 0"),
+  (limits, reply) = each(
+    (spans("10", "4"), "blended 35 5 25 a b c"),
+    (spans("9.999999", "4"), "outside 10 0"),
+    (spans("10", "3.999999"), "outside 10 0"),
   )
-  with_server(spans: spans, () => {
+  with_server(small_table, [limits], () => {
     expect send("simulator", "ask 1\n12 1\n") == "answers 1\n{reply}\n"
   })
 }
 
 test "the log says how many triangles are gaps, and by what limits" {
-  with_server(spans: ("2.5", "12"), () => {
+  with_server(small_table, [spans("2.5", "12")], () => {
     log = server_log(0).join("\n")
     expect log.contains("tests: 3, triangles: 0, gaps: 1")
     expect log.contains("a gap spans more than 2.5 in load or 12 in angle")
@@ -60,11 +64,11 @@ test "the log says how many triangles are gaps, and by what limits" {
 }
 
 test "the server doesn't start with a bad table or a bad limit" {
-  spans = "--max-load-span 15 --max-angle-span 6"
+  limits = spans("15", "6")
   (arguments, complaint) = each(
-    ("--tests missing.csv {spans}", "missing.csv"),
-    ("--tests repeats.csv {spans}", "line 5: test d has the same load and angle as test a"),
-    ("--tests sweep.csv {spans}", "there must be at least three tests that aren't on one line"),
+    ("--tests missing.csv {limits}", "missing.csv"),
+    ("--tests repeats.csv {limits}", "line 5: test d has the same load and angle as test a"),
+    ("--tests sweep.csv {limits}", "there must be at least three tests that aren't on one line"),
     ("--tests tires.csv --max-load-span 0 --max-angle-span 6", "--max-load-span"),
     ("--tests tires.csv --max-load-span 15 --max-angle-span 0", "--max-angle-span"),
   )
@@ -72,8 +76,8 @@ test "the server doesn't start with a bad table or a bad limit" {
     main,
     autostart: false,
     files: [
-      ("tires.csv", table_text),
-      ("repeats.csv", "{table_text}\nd,10,0,1"),
+      ("tires.csv", small_table),
+      ("repeats.csv", "{small_table}\nd,10,0,1"),
       ("sweep.csv", "test,load,angle,force\na,1,0,0\nb,1,1,0\nc,1,2,0"),
     ],
     () => {
@@ -85,7 +89,7 @@ test "the server doesn't start with a bad table or a bad limit" {
 }
 
 // One sweep in load and one in angle, with nothing tested between them.
-const l_table = """
+const l_shaped_table = """
   test,load,angle,force
   A,10000,0,0
   B,20000,0,0
@@ -102,7 +106,7 @@ test "the server doesn't start without both limits, and names one that's missing
     ("--max-angle-span 5", "--max-load-span"),
     ("", "--max-load-span"),
   )
-  scenarios.run(main, autostart: false, files: [("tires.csv", l_table)], () => {
+  scenarios.run(main, autostart: false, files: [("tires.csv", l_shaped_table)], () => {
     process = start_command("--tests tires.csv --port 8090 {flags}")
     expect process.wait_for_exit(1s) == 2
     expect process.stdout() == "" and process.stderr().contains(missing)
@@ -110,7 +114,7 @@ test "the server doesn't start without both limits, and names one that's missing
 }
 
 test "nothing is blended between a sweep in load and a sweep in angle" {
-  with_server(l_table, ("15000", "5"), () => {
+  with_server(l_shaped_table, [spans("15000", "5")], () => {
     expect send("simulator", "ask 1\n24000 5\n12000 1\n40000 0\n")
       == "answers 1\noutside 14262.295082 2.295081\nblended 1500 0 1500 A B E\nmeasured 0 - - D\n"
   })
@@ -119,7 +123,7 @@ test "nothing is blended between a sweep in load and a sweep in angle" {
 const demo_table: [u8] = embed "../demo/tires.csv"
 
 test "the demo gives README.md's answers" {
-  with_server(demo_table, ("15000", "5"), () => {
+  with_server(demo_table, [spans("15000", "5")], () => {
     expect send("simulator", "ask 1\n30100 2\n35000 5\n80000 2\n").lines() == [
       "answers 1",
       "measured 9610 0.279561316 4791.02193 T09 T02 T08",
@@ -130,7 +134,7 @@ test "the demo gives README.md's answers" {
 }
 
 test "three tests at almost the same load give no slope by load" {
-  with_server(demo_table, ("15000", "5"), () => {
+  with_server(demo_table, [spans("15000", "5")], () => {
     expect send("simulator", "ask 1\n20000 3\n")
       == "answers 1\nblended 8531.4 - 2377.8 T01 T02 T03\n"
   })
@@ -138,14 +142,14 @@ test "three tests at almost the same load give no slope by load" {
 
 test "a run of a twentieth of the limit is just enough, and each slope is judged alone" {
   // The runs are 100 in load and 4 in angle.
-  m_table = "test,load,angle,force\nP,1000,0,100\nQ,1100,0,120\nR,1000,4,500"
-  (spans, slopes) = each(
-    (("2000", "80"), "0.2 100"),
-    (("2000.000001", "80"), "- 100"),
-    (("2000", "80.000001"), "0.2 -"),
-    (("9223372036854.775807", "9223372036854.775807"), "- -"),
+  right_angled_table = "test,load,angle,force\nP,1000,0,100\nQ,1100,0,120\nR,1000,4,500"
+  (limits, slopes) = each(
+    (spans("2000", "80"), "0.2 100"),
+    (spans("2000.000001", "80"), "- 100"),
+    (spans("2000", "80.000001"), "0.2 -"),
+    (spans("9223372036854.775807", "9223372036854.775807"), "- -"),
   )
-  with_server(m_table, spans, () => {
+  with_server(right_angled_table, [limits], () => {
     expect send("simulator", "ask 1\n1025 1\n1100 0\n")
       == "answers 1\nblended 205 {slopes} P Q R\nmeasured 120 {slopes} Q P R\n"
   })
@@ -153,8 +157,8 @@ test "a run of a twentieth of the limit is just enough, and each slope is judged
 
 test "a slanting sliver gives its force and its tests, but neither slope" {
   // The spreads are 1000 in load and 4 in angle, but the runs are only 25 and 0.1.
-  n_table = "test,load,angle,force\nP,1000,0,100\nQ,2000,4,900\nR,1500,2.1,520"
-  with_server(n_table, ("1000", "4"), () => {
+  sliver_table = "test,load,angle,force\nP,1000,0,100\nQ,2000,4,900\nR,1500,2.1,520"
+  with_server(sliver_table, [spans("1000", "4")], () => {
     expect send("simulator", "ask 1\n1500 2.05\n1500 2.1\n")
       == "answers 1\nblended 510 - - P Q R\nmeasured 520 - - R P Q\n"
   })
@@ -163,7 +167,7 @@ test "a slanting sliver gives its force and its tests, but neither slope" {
 test "a table loads though another column isn't UTF-8" {
   // Excel on Windows saves a degree sign as this one byte.
   table_bytes = concat(["test,load,angle,force,", [0xb0], "C\na,10,0,0,\nb,20,0,50,\nc,10,4,100,"])
-  with_server(table_bytes, () => {
+  with_server(table_bytes, [spans("15", "6")], () => {
     expect send("simulator", "ask 1\n12 1\n") == "answers 1\nblended 35 5 25 a b c\n"
   })
 }
@@ -175,7 +179,7 @@ data OtherColumn { name: List<u8>, cell: List<u8>, places: List<u8> }
 fn quoted(cell: [u8]) -> List<u8> { concat(["\"", cell.replace("\"", "\"\""), "\""]) }
 
 fn rows_with(others: [OtherColumn]) -> List<List<List<u8>>> {
-  var rows = table_text.lines().map(line => line.split(',').map(cell => copy cell.bytes))
+  var rows = small_table.lines().map(line => line.split(',').map(cell => copy cell.bytes))
   for other in others {
     for place in other.places {
       for i, edit row in rows {
@@ -195,7 +199,7 @@ fn expect_others_ignored(others: [OtherColumn]) {
     return
   }
 
-  with_server(contents, () => {
+  with_server(contents, [spans("15", "6")], () => {
     expect send("simulator", "ask 1\n12 1\n") == "answers 1\nblended 35 5 25 a b c\n"
   })
 }
@@ -222,14 +226,14 @@ test "a full batch of long answers arrives whole" {
 
   tag = "t".repeat(64)
   line = "measured -99999999.999992 -3.50000004e-14 -3.48189415e-09 {names.join(" ")}\n"
-  with_server(long_table, ("200000000", "720"), () => {
+  with_server(long_table, [spans("200000000", "720")], () => {
     expect send("simulator", "ask {tag}\n{"-99999999 -359\n".repeat(256)}")
       == "answers {tag}\n{line.repeat(256)}"
   })
 }
 
 test "clients that ask at once each get their own answers" {
-  with_server(() => {
+  with_small_server(() => {
     replies = simulate(only: [], () => {
       tasks.map_index(3, i => send("client-{i}", "ask {i}\n{"x\n".repeat(i)}"))
     })
@@ -239,7 +243,7 @@ test "clients that ask at once each get their own answers" {
 }
 
 test "a reply that the system refuses is logged, and the next request is answered" {
-  with_server(() => {
+  with_small_server(() => {
     since = checkpoint()
     Udp.reply.answer_next(:refused)
     expect send("simulator", "ask 1\n") == ""
@@ -251,7 +255,7 @@ test "a reply that the system refuses is logged, and the next request is answere
 }
 
 test "however replies fail, each client is either answered or has one line in the log" {
-  with_server(() => {
+  with_small_server(() => {
     since = checkpoint()
     Udp.reply.answer_next(each(:refused, :closed, :timed_out, :canceled, :malformed))
     Udp.reply.answer_next(:refused)
@@ -262,7 +266,7 @@ test "however replies fail, each client is either answered or has one line in th
 }
 
 test "the server stops when it's told to" {
-  with_server(() => {
+  with_small_server(() => {
     since = checkpoint()
     send_sigterm()
     expect since.exit_codes() == [0]
@@ -270,7 +274,7 @@ test "the server stops when it's told to" {
 }
 
 // Three set points, each run two or three times.
-const r_table = """
+const repeats_table = """
   test,load,angle,force
   A1,1000,0,90
   A2,1000,0,100
@@ -282,7 +286,7 @@ const r_table = """
   """
 
 // Tests at the very edges of their pools, and two at one point.
-const s_table = """
+const pool_edges_table = """
   test,load,angle,force
   D,500,-1,10
   E,1499.999999,-2.999999,10.000001
@@ -301,7 +305,7 @@ test "pooling takes both steps, each above 0, and without them a repeat is refus
     ("--load-step 1000 --angle-step 2.0000001", "--angle-step"),
     ("", "line 3: test A2 has the same load and angle as test A1"),
   )
-  scenarios.run(main, autostart: false, files: [("tires.csv", r_table)], () => {
+  scenarios.run(main, autostart: false, files: [("tires.csv", repeats_table)], () => {
     outcome =
       run_command("--tests tires.csv --port 8090 --max-load-span 1040 --max-angle-span 3 {flags}")
     expect outcome.exit_code == 2 and outcome.stdout == ""
@@ -310,7 +314,7 @@ test "pooling takes both steps, each above 0, and without them a repeat is refus
 }
 
 test "with pooling, the middle test stands for its point, and the log counts every row" {
-  with_server(s_table, ("5000", "10"), ("1000", "2"), () => {
+  with_server(pool_edges_table, [spans("5000", "10"), steps("1000", "2")], () => {
     expect server_log(0).join("\n").contains("tests: 5,")
     expect send("simulator", "ask 7\n2000 1\n")
       == "answers 7\nmeasured 7 -0.00119999936 -0.60000048 H D E\n"
@@ -318,7 +322,7 @@ test "with pooling, the middle test stands for its point, and the log counts eve
 }
 
 test "the log counts the pools and their usable triangles" {
-  with_server(r_table, ("1040", "3"), ("1000", "2"), () => {
+  with_server(repeats_table, [spans("1040", "3"), steps("1000", "2")], () => {
     log = server_log(0).join("\n")
     expect log.contains("tests: 7,") and log.contains("pools: 3, usable triangles: 1")
   })
@@ -326,7 +330,7 @@ test "the log counts the pools and their usable triangles" {
 
 test "a pool is traced to its tests, but for those that are skipped" {
   header = "tests 7 3 1000 0 110 90 140\n"
-  with_server(r_table, ("1040", "3"), ("1000", "2"), () => {
+  with_server(repeats_table, [spans("1040", "3"), steps("1000", "2")], () => {
     expect send("engineer", "pool 7 1000@0 0\n")
       == "{header}A1 1000 0 90\nA2 1000 0 100\nA3 1000 0 140\n"
     expect send("engineer", "pool 7 1000@0 2") == "{header}A3 1000 0 140\n"
@@ -337,7 +341,7 @@ test "a pool is traced to its tests, but for those that are skipped" {
 }
 
 test "a pool's name has to be spelled exactly" {
-  with_server(r_table, ("1040", "3"), ("1000", "2"), () => {
+  with_server(repeats_table, [spans("1040", "3"), steps("1000", "2")], () => {
     for name in ["3000@0", "1000.0@0", "1e3@0", "1000@-0", "A1", "é", "9".repeat(1000)] {
       expect send("engineer", "pool 7 {name} 0") == "error 7 no such pool\n"
     }
@@ -345,7 +349,7 @@ test "a pool's name has to be spelled exactly" {
 }
 
 test "a malformed request for a pool gets no reply" {
-  with_server(r_table, ("1040", "3"), ("1000", "2"), () => {
+  with_server(repeats_table, [spans("1040", "3"), steps("1000", "2")], () => {
     expect send("engineer", "pool {"t".repeat(64)} 1000@0 0") != ""
     for request in [
       "pool 7 1000@0",
@@ -365,7 +369,7 @@ test "a malformed request for a pool gets no reply" {
 }
 
 test "set points round away from zero, and means round to even" {
-  with_server(s_table, ("5000", "10"), ("1000", "2"), () => {
+  with_server(pool_edges_table, [spans("5000", "10"), steps("1000", "2")], () => {
     expect send("engineer", "pool 7 1000@-2 0")
       == "tests 7 2 1000 -2 10 10 10.000001\nD 500 -1 10\nE 1499.999999 -2.999999 10.000001\n"
     expect send("engineer", "pool 7 0@0 0")
@@ -378,15 +382,19 @@ test "a large pool is given 256 tests at a time" {
   rows = List.filled_by(300, i => "S{(i + 1).zero_pad(3)},3000,0,300\n")
   lines = rows.map(row => row.replace(",", " "))
   header = "tests 7 300 3000 0 300 300 300\n"
-  with_server("{r_table}\n{rows.reversed().join("")}", ("1040", "3"), ("1000", "2"), () => {
-    expect send("engineer", "pool 7 3000@0 0") == header + lines[..256].join("")
-    expect send("engineer", "pool 7 3000@0 256") == header + lines[256..].join("")
-    expect send("simulator", "ask 7\n3000 0") == "answers 7\nmeasured 300 - - S150\n"
-  })
+  with_server(
+    "{repeats_table}\n{rows.reversed().join("")}",
+    [spans("1040", "3"), steps("1000", "2")],
+    () => {
+      expect send("engineer", "pool 7 3000@0 0") == header + lines[..256].join("")
+      expect send("engineer", "pool 7 3000@0 256") == header + lines[256..].join("")
+      expect send("simulator", "ask 7\n3000 0") == "answers 7\nmeasured 300 - - S150\n"
+    },
+  )
 }
 
 // With steps of 1000 and 2, the pools' triangles reach into a gap between the tests.
-const t_table = """
+const pools_over_gap_table = """
   test,load,angle,force
   J,3100,0.5,500
   K,2100,1.5,100
@@ -396,14 +404,14 @@ const t_table = """
   """
 
 test "without the steps there are no pools" {
-  with_server(t_table, ("1500", "3"), () => {
+  with_server(pools_over_gap_table, [spans("1500", "3")], () => {
     expect not server_log(0).join("\n").contains("pools")
     expect send("engineer", "pool 7 3000@0 0") == "error 7 no such pool\n"
   })
 }
 
 test "pooling replaces a blend between the pools' means, and no other answer" {
-  with_server(r_table, ("1040", "3"), ("1000", "2"), () => {
+  with_server(repeats_table, [spans("1040", "3"), steps("1000", "2")], () => {
     request = "ask 7\n1250 0.5\n2000 0\n1000 0\n1960 0\n2020 0\n3000 0\n"
     expect send("simulator", request).lines() == [
       "answers 7",
@@ -419,30 +427,35 @@ test "pooling replaces a blend between the pools' means, and no other answer" {
 
 test "a triangle of pools is only used if all of its tests are within the limits" {
   blended = "blended 231.597222 0.104166667 211.111111 A2 B1 C1"
-  (spans, steps, counts, line) = each(
-    (("1039.999999", "3"), ("1000", "2"), (3, 0), blended),
-    (("1040", "2.199999"), ("1000", "2"), (3, 0), blended),
-    (("1040", "2.2"), ("1000", "2"), (3, 1), "pooled 235 0.1 200 1000@0 1000@2 2000@0"),
-    (("20000.000001", "3"), ("1000", "2"), (3, 1), "pooled 235 - 200 1000@0 1000@2 2000@0"),
-    (("1040", "3"), ("1000", "100"), (2, 0), blended),
-    (("1040", "3"), ("9000", "100"), (1, 0), blended),
+  (limits, pooling, counts, line) = each(
+    (spans("1039.999999", "3"), steps("1000", "2"), (3, 0), blended),
+    (spans("1040", "2.199999"), steps("1000", "2"), (3, 0), blended),
+    (spans("1040", "2.2"), steps("1000", "2"), (3, 1), "pooled 235 0.1 200 1000@0 1000@2 2000@0"),
+    (
+      spans("20000.000001", "3"),
+      steps("1000", "2"),
+      (3, 1),
+      "pooled 235 - 200 1000@0 1000@2 2000@0",
+    ),
+    (spans("1040", "3"), steps("1000", "100"), (2, 0), blended),
+    (spans("1040", "3"), steps("9000", "100"), (1, 0), blended),
   )
-  with_server(r_table, spans, steps, () => {
+  with_server(repeats_table, [limits, pooling], () => {
     expect server_log(0).join("\n").contains("pools: {counts.0}, usable triangles: {counts.1}")
     expect send("simulator", "ask 7\n1250 0.5\n") == "answers 7\n{line}\n"
   })
 }
 
 test "a gap in the tests stays one, though a usable triangle of pools covers it" {
-  steps: (Str, Str)? = each(some(("1000", "2")), none)
-  with_server(t_table, ("1500", "3"), steps, () => {
+  pooling: Text = each(steps("1000", "2"), "")
+  with_server(pools_over_gap_table, [spans("1500", "3"), pooling], () => {
     expect send("simulator", "ask 7\n2700 3\n") == "answers 7\noutside 2569.509804 2.773529\n"
   })
 }
 
 test "pools are named in the order of their multiples, and not of their means or their text" {
-  p_table = "test,load,angle,force\nP,9100,-2,0\nQ,8900,-1,0\nR,10000,-2,0"
-  with_server(p_table, ("2000", "2"), ("1000", "1"), () => {
+  misleading_means_table = "test,load,angle,force\nP,9100,-2,0\nQ,8900,-1,0\nR,10000,-2,0"
+  with_server(misleading_means_table, [spans("2000", "2"), steps("1000", "1")], () => {
     expect send("simulator", "ask 7\n9300 -1.8\n")
       == "answers 7\npooled 0 0 0 9000@-2 9000@-1 10000@-2\n"
   })
@@ -451,7 +464,7 @@ test "pools are named in the order of their multiples, and not of their means or
 const demo_repeats: [u8] = embed "../demo/repeats.csv"
 
 test "the pooling demo gives README.md's answers" {
-  with_server(demo_repeats, ("15000", "3"), ("10000", "2"), () => {
+  with_server(demo_repeats, [spans("15000", "3"), steps("10000", "2")], () => {
     expect server_log(0).join("\n").contains("pools: 6, usable triangles: 4")
     expect send("simulator", "ask 1\n30000 3\n19900 2.03\n25000 4.03\n").lines() == [
       "answers 1",
@@ -479,7 +492,7 @@ const one_way_table = """
   """
 
 test "a negative angle gets its twin's answer turned over, in its place in the batch" {
-  with_server(one_way_table, ("1500", "4"), mirror: true, () => {
+  with_server(one_way_table, [spans("1500", "4"), "--mirror"], () => {
     expect server_log(0).join("\n").contains("tests: 5, triangles: 2, gaps: 1")
     expect send("simulator", "ask 7\n1500 -2\n1500 2\n1500 -x\n1250 -0.5\n1250 -0\n").lines() == [
       "answers 7",
@@ -493,35 +506,35 @@ test "a negative angle gets its twin's answer turned over, in its place in the b
 }
 
 test "a measurement is mirrored, with or without slopes" {
-  with_server(one_way_table, ("1500", "4"), mirror: true, () => {
+  with_server(one_way_table, [spans("1500", "4"), "--mirror"], () => {
     expect send("simulator", "ask 7\n1000 -2\n1500 -9\n")
       == "answers 7\nmirrored measured -400 -0.2 300 C B D\nmirrored measured -1000 - - E\n"
   })
 }
 
 test "where the twin is outside, its nearest point is offered, turned over" {
-  with_server(one_way_table, ("1500", "4"), mirror: true, () => {
+  with_server(one_way_table, [spans("1500", "4"), "--mirror"], () => {
     expect send("simulator", "ask 7\n900 -1\n1500 -8\n1500 -3\n")
       == "answers 7\noutside 1000 -1\noutside 1500 -9\noutside 1529.411764 -2.529411\n"
   })
 }
 
 test "a withheld slope is still a dash when it's mirrored" {
-  with_server(one_way_table, ("30000", "4"), mirror: true, () => {
+  with_server(one_way_table, [spans("30000", "4"), "--mirror"], () => {
     expect send("simulator", "ask 7\n1500 -2\n") == "answers 7\nmirrored blended -500 - 300 B C D\n"
   })
 }
 
 test "nothing is blended between a test and a mirror image" {
-  late_table = "test,load,angle,force\nF,1000,2,400\nG,2000,2,300\nH,1000,4,700"
-  with_server(late_table, ("1500", "10"), mirror: true, () => {
+  from_two_degrees_table = "test,load,angle,force\nF,1000,2,400\nG,2000,2,300\nH,1000,4,700"
+  with_server(from_two_degrees_table, [spans("1500", "10"), "--mirror"], () => {
     expect send("simulator", "ask 7\n1250 -2.5\n1250 -1\n1250 0\n")
       == "answers 7\nmirrored blended -450 0.1 150 F G H\noutside 1250 -2\noutside 1250 2\n"
   })
 }
 
 test "a pooled answer is mirrored under its pools' own names, and no pool is added" {
-  with_server(r_table, ("1040", "3"), ("1000", "2"), mirror: true, () => {
+  with_server(repeats_table, [spans("1040", "3"), steps("1000", "2"), "--mirror"], () => {
     expect send("simulator", "ask 7\n1250 0\n1250 -0.000001\n3000 -0.000001\n").lines() == [
       "answers 7",
       "pooled 135 0.1 200 1000@0 1000@2 2000@0",
@@ -533,7 +546,7 @@ test "a pooled answer is mirrored under its pools' own names, and no pool is add
 }
 
 test "without the flag, nothing is mirrored" {
-  with_server(one_way_table, ("1500", "4"), () => {
+  with_server(one_way_table, [spans("1500", "4")], () => {
     expect send("simulator", "ask 7\n1500 -2\n") == "answers 7\noutside 1500 0\n"
   })
 }
@@ -550,14 +563,14 @@ const two_way_table = """
   """
 
 test "a test at a negative angle is returned, whether or not its twin has a force" {
-  with_server(two_way_table, ("2000", "3"), mirror: true, () => {
+  with_server(two_way_table, [spans("2000", "3"), "--mirror"], () => {
     expect send("simulator", "ask 7\n1000 -1\n1000 -4\n")
       == "answers 7\nmeasured -300 0 200 C D E\nmeasured -900 0 200 E D F\n"
   })
 }
 
 test "between tests at negative angles, a point gets their blend, whatever its twin gets" {
-  with_server(two_way_table, ("2000", "3"), mirror: true, () => {
+  with_server(two_way_table, [spans("2000", "3"), "--mirror"], () => {
     expect send("simulator", "ask 7\n1100 -0.9\n1100 -2\n")
       == "answers 7\nblended -280 0 200 B C D\nblended -500 0 200 C D E\n"
   })
@@ -565,14 +578,14 @@ test "between tests at negative angles, a point gets their blend, whatever its t
 
 test "a nearest point isn't turned over to where there's no answer" {
   // The twin's nearest point is near F, and nothing was tested opposite that.
-  with_server(two_way_table, ("2000", "3"), mirror: true, () => {
+  with_server(two_way_table, [spans("2000", "3"), "--mirror"], () => {
     expect send("simulator", "ask 7\n90000 -4\n9000 -4\n3000 -4\n")
       == "answers 7\noutside 3000 -4\noutside 3000 -4\nmeasured -900 0 200 F D E\n"
   })
 }
 
 // A campaign that steers one way, with one test at a negative angle.
-const v_table = """
+const one_negative_table = """
   test,load,angle,force
   A,1000,0,0
   B,2000,0,0
@@ -581,7 +594,7 @@ const v_table = """
   """
 
 test "real tests come before symmetry, which still answers beyond them" {
-  with_server(v_table, ("1500", "10"), mirror: true, () => {
+  with_server(one_negative_table, [spans("1500", "10"), "--mirror"], () => {
     expect send("simulator", "ask 7\n1000 -2\n1000 -1.999999\n1250 -4\n1000 -9\n").lines() == [
       "answers 7",
       "measured -300 0 150 P A B",
@@ -593,22 +606,23 @@ test "real tests come before symmetry, which still answers beyond them" {
 }
 
 test "real pools come before symmetry" {
-  with_server(v_table, ("1500", "10"), ("1000", "2"), mirror: true, () => {
+  with_server(one_negative_table, [spans("1500", "10"), steps("1000", "2"), "--mirror"], () => {
     expect send("simulator", "ask 7\n1250 -1\n")
       == "answers 7\npooled -150 0 150 1000@-2 1000@0 2000@0\n"
   })
 }
 
 test "just past the last test at a negative angle, that edge is offered" {
-  n_table = "test,load,angle,force\nA,1000,0,0\nB,2000,0,0\nC,1000,-4,-800\nD,2000,-4,-1400"
-  with_server(n_table, ("1500", "5"), mirror: true, () => {
+  all_negative_table =
+    "test,load,angle,force\nA,1000,0,0\nB,2000,0,0\nC,1000,-4,-800\nD,2000,-4,-1400"
+  with_server(all_negative_table, [spans("1500", "5"), "--mirror"], () => {
     expect send("simulator", "ask 7\n1500 -4.1\n1500 2\n")
       == "answers 7\noutside 1500 -4\noutside 1500 0\n"
   })
 }
 
 // Nothing is answered between the image of C, at -3 degrees, and P.
-const y_table = """
+const two_patches_table = """
   test,load,angle,force
   A,1000,2,0
   B,2000,2,0
@@ -619,7 +633,7 @@ const y_table = """
   """
 
 test "the nearer of the two offers is made, and on a tie the twin's" {
-  with_server(y_table, ("1500", "2"), mirror: true, () => {
+  with_server(two_patches_table, [spans("1500", "2"), "--mirror"], () => {
     request = "ask 7\n1000 -4.4\n1000 -4.5\n1000 -4.6\n1000 -7.1\n1250 -2.5\n"
     expect send("simulator", request).lines() == [
       "answers 7",
@@ -633,7 +647,7 @@ test "the nearer of the two offers is made, and on a tie the twin's" {
 }
 
 test "the mirroring demo gives README.md's answers" {
-  with_server(demo_table, ("15000", "5"), mirror: true, () => {
+  with_server(demo_table, [spans("15000", "5"), "--mirror"], () => {
     expect send("simulator", "ask 1\n35000 5\n35000 -5\n80000 -2\n").lines() == [
       "answers 1",
       "blended 20590.956353 0.550727449 1743.87003 T10 T11 T18",
@@ -644,7 +658,7 @@ test "the mirroring demo gives README.md's answers" {
 }
 
 // Two sweeps from 0 to 20 degrees, whose loads wobble by up to 150.
-fn w_table() -> Text {
+fn wobbling_sweeps_table() -> Text {
   var text = "test,load,angle,force\n"
   for (name, load) in [("A", 20_000), ("B", 30_000)] {
     for i in 0..=200 {
@@ -656,7 +670,7 @@ fn w_table() -> Text {
 }
 
 test "nothing is refused between two whole sweeps, with the limits that README.md advises" {
-  with_server(w_table(), ("15000", "1"), () => {
+  with_server(wobbling_sweeps_table(), [spans("15000", "1")], () => {
     expect send("simulator", "ask 7\n25000 5\n").starts_with("answers 7\nblended 5000 ")
     expect send("simulator", "ask 7\n25000 5.05\n")
       == "answers 7\nblended 5050 0 1000 A50 A51 B50\n"
@@ -669,7 +683,7 @@ test "nothing is refused between two whole sweeps, with the limits that README.m
   })
 }
 
-const f_table = """
+const short_sweeps_table = """
   test,load,angle,force
   A,1000,0,0
   B,1020,1,200
@@ -681,21 +695,24 @@ const f_table = """
 
 test "one far test doesn't spoil an answer elsewhere" {
   far_row = each("", "G,2000,20,1000")
-  with_server("{f_table}\n{far_row}", ("1500", "1.5"), () => {
+  with_server("{short_sweeps_table}\n{far_row}", [spans("1500", "1.5")], () => {
     expect send("simulator", "ask 7\n1500 0.8\n") == "answers 7\nblended 216.8 0.2 396 B D E\n"
   })
 }
 
 test "the offer weighs each axis by its limit, or by its tested range if that's smaller" {
-  k_table = "test,load,angle,force\nA,1000,0,0\nB,2000,0,0\nC,1000,4,400\nG,1000,40,900"
-  (spans, offer) =
-    each((("1000", "4"), "1500 2"), (("5000", "4"), "1500 2"), (("5000", "8"), "1800 0.8"))
-  with_server(k_table, spans, () => {
+  far_angle_table = "test,load,angle,force\nA,1000,0,0\nB,2000,0,0\nC,1000,4,400\nG,1000,40,900"
+  (limits, offer) = each(
+    (spans("1000", "4"), "1500 2"),
+    (spans("5000", "4"), "1500 2"),
+    (spans("5000", "8"), "1800 0.8"),
+  )
+  with_server(far_angle_table, [limits], () => {
     expect send("simulator", "ask 7\n2000 4\n") == "answers 7\noutside {offer}\n"
   })
 }
 
-// Table V with a first column that the server has no use for.
+// `one_negative_table`, with a first column that the server has no use for.
 const numbered_table = """
   #,test,load,angle,force
   1,A,1000,0,0
@@ -715,16 +732,16 @@ fn expect_refused_at(contents: [u8], line: Int) {
 
 test "the server doesn't start with a row that's commented out" {
   contents = each(
-    v_table.replace("C,", "#C,"),
-    v_table.replace("C,", " #C,"),
-    v_table.replace("C,", "\"#C\","),
+    one_negative_table.replace("C,", "#C,"),
+    one_negative_table.replace("C,", " #C,"),
+    one_negative_table.replace("C,", "\"#C\","),
     numbered_table.replace("3,C,", "#3,C,"),
   )
   expect_refused_at(contents, 4)
 }
 
 test "a # in the header, or later in a row, means nothing" {
-  with_server(numbered_table.replace("3,C,", "3,#C,"), ("1500", "10"), () => {
+  with_server(numbered_table.replace("3,C,", "3,#C,"), [spans("1500", "10")], () => {
     expect send("simulator", "ask 7\n1000 8\n") == "answers 7\nmeasured 1000 0 125 #C A B\n"
   })
 }
