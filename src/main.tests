@@ -1,6 +1,6 @@
 // These tests run the real main on a simulated network and clock.
 import server/scenarios {
-  checkpoint, run_command, send_sigterm, server_log, start_command, udp_connect_to, write_bytes,
+  checkpoint, run_command, send_sigterm, server_log, udp_connect_to, write_bytes,
 }
 
 with scenarios
@@ -29,6 +29,21 @@ fn with_server(contents: [u8], flags: [Text], scenario: fn()) {
 }
 
 fn with_small_server(scenario: fn()) { with_server(small_table, [spans("15", "6")], scenario) }
+
+// Starts a server on the machine that's already running, which should give up at once.
+fn expect_start_refused(arguments: Str, complaint: Str) {
+  began = Clock.monotonic()
+  outcome = run_command(arguments)
+  expect Clock.monotonic() - began <= 1s
+  expect outcome.exit_code == 2 and outcome.stdout == ""
+  expect outcome.stderr.lines()[0].contains(complaint)
+}
+
+fn expect_refused(contents: [u8], flags: [Text], complaint: Str) {
+  scenarios.run(main, autostart: false, files: [("tires.csv", contents)], () => {
+    expect_start_refused(arguments_with(flags), complaint)
+  })
+}
 
 // Sends one datagram from the named client, and returns the reply, which is empty if none comes.
 fn send(client: Str, datagram: Str) -> Text {
@@ -63,29 +78,27 @@ test "the log says how many triangles are gaps, and by what limits" {
   })
 }
 
-test "the server doesn't start with a bad table or a bad limit" {
-  limits = spans("15", "6")
-  (arguments, complaint) = each(
-    ("--tests missing.csv {limits}", "missing.csv"),
-    ("--tests repeats.csv {limits}", "line 5: test d has the same load and angle as test a"),
-    ("--tests sweep.csv {limits}", "there must be at least three tests that aren't on one line"),
-    ("--tests tires.csv --max-load-span 0 --max-angle-span 6", "--max-load-span"),
-    ("--tests tires.csv --max-load-span 15 --max-angle-span 0", "--max-angle-span"),
+test "the server doesn't start without its file" {
+  scenarios.run(main, autostart: false, () => {
+    expect_start_refused("--tests missing.csv --port 8090 {spans("15", "6")}", "missing.csv")
+  })
+}
+
+test "the server doesn't start with a repeated point, or with tests that are all on one line" {
+  (contents, complaint): (Text, Str) = each(
+    ("{small_table}\nd,10,0,1", "line 5: test d has the same load and angle as test a"),
+    (
+      "test,load,angle,force\na,1,0,0\nb,1,1,0\nc,1,2,0",
+      "there must be at least three tests that aren't on one line",
+    ),
   )
-  scenarios.run(
-    main,
-    autostart: false,
-    files: [
-      ("tires.csv", small_table),
-      ("repeats.csv", "{small_table}\nd,10,0,1"),
-      ("sweep.csv", "test,load,angle,force\na,1,0,0\nb,1,1,0\nc,1,2,0"),
-    ],
-    () => {
-      outcome = run_command("--port 8090 {arguments}")
-      expect outcome.exit_code == 2 and outcome.stdout == ""
-      expect outcome.stderr.contains(complaint)
-    },
-  )
+  expect_refused(contents, [spans("15", "6")], complaint)
+}
+
+test "the server doesn't start with a limit of 0" {
+  (limits, flag) =
+    each((spans("0", "6"), "--max-load-span"), (spans("15", "0"), "--max-angle-span"))
+  expect_refused(small_table, [limits], flag)
 }
 
 // One sweep in load and one in angle, with nothing tested between them.
@@ -106,11 +119,7 @@ test "the server doesn't start without both limits, and names one that's missing
     ("--max-angle-span 5", "--max-load-span"),
     ("", "--max-load-span"),
   )
-  scenarios.run(main, autostart: false, files: [("tires.csv", l_shaped_table)], () => {
-    process = start_command("--tests tires.csv --port 8090 {flags}")
-    expect process.wait_for_exit(1s) == 2
-    expect process.stdout() == "" and process.stderr().contains(missing)
-  })
+  expect_refused(l_shaped_table, [flags], missing)
 }
 
 test "nothing is blended between a sweep in load and a sweep in angle" {
@@ -167,9 +176,7 @@ test "a slanting sliver gives its force and its tests, but neither slope" {
 test "a table loads though another column isn't UTF-8" {
   // Excel on Windows saves a degree sign as this one byte.
   table_bytes = concat(["test,load,angle,force,", [0xb0], "C\na,10,0,0,\nb,20,0,50,\nc,10,4,100,"])
-  with_server(table_bytes, [spans("15", "6")], () => {
-    expect send("simulator", "ask 1\n12 1\n") == "answers 1\nblended 35 5 25 a b c\n"
-  })
+  expect_same_as_small_table(table_bytes)
 }
 
 // A column that the server has no use for, which the table has at each of these places.
@@ -191,14 +198,9 @@ fn rows_with(others: [OtherColumn]) -> List<List<List<u8>>> {
   rows
 }
 
-fn expect_others_ignored(others: [OtherColumn]) {
-  rows = rows_with(others)
-  contents = rows.map(row => row.join(",")).join("\n")
-  if rows[1][0].strip_prefix("\"") is some(first) and first.trim().starts_with("#") {
-    expect_refused_at(contents, 2 + rows[0].join(",").count(byte => byte == '\n'))
-    return
-  }
+fn as_csv(rows: [List<List<u8>>]) -> List<u8> { rows.map(row => row.join(",")).join("\n") }
 
+fn expect_same_as_small_table(contents: [u8]) {
   with_server(contents, [spans("15", "6")], () => {
     expect send("simulator", "ask 1\n12 1\n") == "answers 1\nblended 35 5 25 a b c\n"
   })
@@ -207,12 +209,20 @@ fn expect_others_ignored(others: [OtherColumn]) {
 test "other columns change nothing, wherever they are, unless one begins a row with #" (
   others: List<OtherColumn>,
 ) {
-  expect_others_ignored(others)
+  rows = rows_with(others)
+  is_commented_out = rows[1][0].strip_prefix("\"") is some(first) and first.trim().starts_with("#")
+  if is_commented_out {
+    breaks_in_header = rows[0].join(",").count(byte => byte == '\n')
+    expect_refused(as_csv(rows), [spans("15", "6")], "line {2 + breaks_in_header}:")
+  } else {
+    expect_same_as_small_table(as_csv(rows))
+  }
 }
 
 test "a refused row's line counts the line breaks in the header" {
-  name = each("rig\nnote", "rig\r\nnote", "rig\rnote")
-  expect_others_ignored([OtherColumn { name: name.bytes, cell: "\n #wet".bytes, places: [0] }])
+  (name, line) = each(("rig\nnote", 3), ("rig\r\nnote", 3), ("rig\rnote", 2))
+  rows = rows_with([OtherColumn { name: name.bytes, cell: "\n #wet".bytes, places: [0] }])
+  expect_refused(as_csv(rows), [spans("15", "6")], "line {line}:")
 }
 
 test "a full batch of long answers arrives whole" {
@@ -305,12 +315,7 @@ test "pooling takes both steps, each above 0, and without them a repeat is refus
     ("--load-step 1000 --angle-step 2.0000001", "--angle-step"),
     ("", "line 3: test A2 has the same load and angle as test A1"),
   )
-  scenarios.run(main, autostart: false, files: [("tires.csv", repeats_table)], () => {
-    outcome =
-      run_command("--tests tires.csv --port 8090 --max-load-span 1040 --max-angle-span 3 {flags}")
-    expect outcome.exit_code == 2 and outcome.stdout == ""
-    expect outcome.stderr.lines()[0].contains(complaint)
-  })
+  expect_refused(repeats_table, [spans("1040", "3"), flags], complaint)
 }
 
 test "with pooling, the middle test stands for its point, and the log counts every row" {
@@ -721,15 +726,6 @@ const numbered_table = """
   4,P,1000,-2,-300
   """
 
-fn expect_refused_at(contents: [u8], line: Int) {
-  scenarios.run(main, autostart: false, files: [("tires.csv", contents)], () => {
-    process =
-      start_command("--tests tires.csv --port 8090 --max-load-span 1500 --max-angle-span 10")
-    expect process.wait_for_exit(1s) == 2
-    expect process.stdout() == "" and process.stderr().contains("line {line}:")
-  })
-}
-
 test "the server doesn't start with a row that's commented out" {
   contents = each(
     one_negative_table.replace("C,", "#C,"),
@@ -737,7 +733,7 @@ test "the server doesn't start with a row that's commented out" {
     one_negative_table.replace("C,", "\"#C\","),
     numbered_table.replace("3,C,", "#3,C,"),
   )
-  expect_refused_at(contents, 4)
+  expect_refused(contents, [spans("1500", "10")], "line 4:")
 }
 
 test "a # in the header, or later in a row, means nothing" {
