@@ -1,24 +1,17 @@
-// These tests run the real main on a simulated network and clock.
-import server/scenarios {
-  checkpoint, run_command, send_sigterm, server_log, udp_connect_to, write_bytes,
-}
+// A scene runs the real main on a simulated network and clock. This file has the helpers for all of
+// them, and the scenes about the socket. The rest are in scenes/, by subject.
+import server/scenarios { checkpoint, send_sigterm, server_log, udp_connect_to, write_bytes }
+import ./scenes/tables { l_shaped_table, one_negative_table, repeats_table, small_table }
 
 with scenarios
 
-const small_table = """
-  test,load,angle,force
-  a,10,0,0
-  b,20,0,50
-  c,10,4,100
-  """
+pub fn spans(load: Str, angle: Str) -> Text { "--max-load-span {load} --max-angle-span {angle}" }
 
-fn spans(load: Str, angle: Str) -> Text { "--max-load-span {load} --max-angle-span {angle}" }
+pub fn steps(load: Str, angle: Str) -> Text { "--load-step {load} --angle-step {angle}" }
 
-fn steps(load: Str, angle: Str) -> Text { "--load-step {load} --angle-step {angle}" }
+pub fn arguments_with(flags: [Text]) -> Text { "--tests tires.csv --port 8090 {flags.join(" ")}" }
 
-fn arguments_with(flags: [Text]) -> Text { "--tests tires.csv --port 8090 {flags.join(" ")}" }
-
-fn with_server(contents: [u8], flags: [Text], scenario: fn()) {
+pub fn with_server(contents: [u8], flags: [Text], scenario: fn()) {
   arguments = arguments_with(flags)
   scenarios.run(
     main,
@@ -30,23 +23,13 @@ fn with_server(contents: [u8], flags: [Text], scenario: fn()) {
 
 fn with_small_server(scenario: fn()) { with_server(small_table, [spans("15", "6")], scenario) }
 
-// Starts a server on the machine that's already running, which should give up at once.
-fn expect_start_refused(arguments: Str, complaint: Str) {
-  began = Clock.monotonic()
-  outcome = run_command(arguments)
-  expect Clock.monotonic() - began <= 1s
-  expect outcome.exit_code == 2 and outcome.stdout == ""
-  expect outcome.stderr.lines()[0].contains(complaint)
-}
-
-fn expect_refused(contents: [u8], flags: [Text], complaint: Str) {
-  scenarios.run(main, autostart: false, files: [("tires.csv", contents)], () => {
-    expect_start_refused(arguments_with(flags), complaint)
-  })
+// The file is there, but the scene has to start any server itself.
+pub fn without_server(contents: [u8], scenario: fn()) {
+  scenarios.run(main, autostart: false, files: [("tires.csv", contents)], scenario)
 }
 
 // Sends one datagram from the named client, and returns the reply, which is empty if none comes.
-fn send(client: Str, datagram: Str) -> Text {
+pub fn send(client: Str, datagram: Str) -> Text {
   udp_connect_to(client, 8090)
   write_bytes(client, datagram, 1s).bytes().utf8_lossy()
 }
@@ -78,74 +61,10 @@ test "the log says how many triangles are gaps, and by what limits" {
   })
 }
 
-test "the server doesn't start without its file" {
-  scenarios.run(main, autostart: false, () => {
-    expect_start_refused("--tests missing.csv --port 8090 {spans("15", "6")}", "missing.csv")
-  })
-}
-
-test "the server doesn't start with a repeated point, or with tests that are all on one line" {
-  (contents, complaint): (Text, Str) = each(
-    ("{small_table}\nd,10,0,1", "line 5: test d has the same load and angle as test a"),
-    (
-      "test,load,angle,force\na,1,0,0\nb,1,1,0\nc,1,2,0",
-      "there must be at least three tests that aren't on one line",
-    ),
-  )
-  expect_refused(contents, [spans("15", "6")], complaint)
-}
-
-test "the server doesn't start with a limit of 0" {
-  (limits, flag) =
-    each((spans("0", "6"), "--max-load-span"), (spans("15", "0"), "--max-angle-span"))
-  expect_refused(small_table, [limits], flag)
-}
-
-// One sweep in load and one in angle, with nothing tested between them.
-const l_shaped_table = """
-  test,load,angle,force
-  A,10000,0,0
-  B,20000,0,0
-  C,30000,0,0
-  D,40000,0,0
-  E,10000,4,6000
-  F,10000,8,8000
-  G,10000,12,8500
-  """
-
-test "the server doesn't start without both limits, and names one that's missing" {
-  (flags, missing) = each(
-    ("--max-load-span 15000", "--max-angle-span"),
-    ("--max-angle-span 5", "--max-load-span"),
-    ("", "--max-load-span"),
-  )
-  expect_refused(l_shaped_table, [flags], missing)
-}
-
 test "nothing is blended between a sweep in load and a sweep in angle" {
   with_server(l_shaped_table, [spans("15000", "5")], () => {
     expect send("simulator", "ask 1\n24000 5\n12000 1\n40000 0\n")
       == "answers 1\noutside 14262.295082 2.295081\nblended 1500 0 1500 A B E\nmeasured 0 - - D\n"
-  })
-}
-
-const demo_table: [u8] = embed "../demo/tires.csv"
-
-test "the demo gives README.md's answers" {
-  with_server(demo_table, [spans("15000", "5")], () => {
-    expect send("simulator", "ask 1\n30100 2\n35000 5\n80000 2\n").lines() == [
-      "answers 1",
-      "measured 9610 0.279561316 4791.02193 T09 T02 T08",
-      "blended 20590.956353 0.550727449 1743.87003 T10 T11 T18",
-      "outside 99790 2",
-    ]
-  })
-}
-
-test "three tests at almost the same load give no slope by load" {
-  with_server(demo_table, [spans("15000", "5")], () => {
-    expect send("simulator", "ask 1\n20000 3\n")
-      == "answers 1\nblended 8531.4 - 2377.8 T01 T02 T03\n"
   })
 }
 
@@ -171,58 +90,6 @@ test "a slanting sliver gives its force and its tests, but neither slope" {
     expect send("simulator", "ask 1\n1500 2.05\n1500 2.1\n")
       == "answers 1\nblended 510 - - P Q R\nmeasured 520 - - R P Q\n"
   })
-}
-
-test "a table loads though another column isn't UTF-8" {
-  // Excel on Windows saves a degree sign as this one byte.
-  table_bytes = concat(["test,load,angle,force,", [0xb0], "C\na,10,0,0,\nb,20,0,50,\nc,10,4,100,"])
-  expect_same_as_small_table(table_bytes)
-}
-
-// A column that the server has no use for, which the table has at each of these places.
-data OtherColumn { name: List<u8>, cell: List<u8>, places: List<u8> }
-  where not ["test", "load", "angle", "force"].any(used => name.trim().equals_no_case_ascii(used))
-
-fn quoted(cell: [u8]) -> List<u8> { concat(["\"", cell.replace("\"", "\"\""), "\""]) }
-
-fn rows_with(others: [OtherColumn]) -> List<List<List<u8>>> {
-  var rows = small_table.lines().map(line => line.split(',').map(cell => copy cell.bytes))
-  for other in others {
-    for place in other.places {
-      for i, edit row in rows {
-        row.insert(place % (row.size + 1), quoted(if i == 0 { other.name } else { other.cell }))
-      }
-    }
-  }
-
-  rows
-}
-
-fn as_csv(rows: [List<List<u8>>]) -> List<u8> { rows.map(row => row.join(",")).join("\n") }
-
-fn expect_same_as_small_table(contents: [u8]) {
-  with_server(contents, [spans("15", "6")], () => {
-    expect send("simulator", "ask 1\n12 1\n") == "answers 1\nblended 35 5 25 a b c\n"
-  })
-}
-
-test "other columns change nothing, wherever they are, unless one begins a row with #" (
-  others: List<OtherColumn>,
-) {
-  rows = rows_with(others)
-  is_commented_out = rows[1][0].strip_prefix("\"") is some(first) and first.trim().starts_with("#")
-  if is_commented_out {
-    breaks_in_header = rows[0].join(",").count(byte => byte == '\n')
-    expect_refused(as_csv(rows), [spans("15", "6")], "line {2 + breaks_in_header}:")
-  } else {
-    expect_same_as_small_table(as_csv(rows))
-  }
-}
-
-test "a refused row's line counts the line breaks in the header" {
-  (name, line) = each(("rig\nnote", 3), ("rig\r\nnote", 3), ("rig\rnote", 2))
-  rows = rows_with([OtherColumn { name: name.bytes, cell: "\n #wet".bytes, places: [0] }])
-  expect_refused(as_csv(rows), [spans("15", "6")], "line {line}:")
 }
 
 test "a full batch of long answers arrives whole" {
@@ -283,18 +150,6 @@ test "the server stops when it's told to" {
   })
 }
 
-// Three set points, each run two or three times.
-const repeats_table = """
-  test,load,angle,force
-  A1,1000,0,90
-  A2,1000,0,100
-  A3,1000,0,140
-  B1,1960,0,200
-  B2,2040,0,220
-  C1,1000,1.8,480
-  C2,1000,2.2,540
-  """
-
 // Tests at the very edges of their pools, and two at one point.
 const pool_edges_table = """
   test,load,angle,force
@@ -304,19 +159,6 @@ const pool_edges_table = """
   G,2000,1,9
   H,2000,1,7
   """
-
-test "pooling takes both steps, each above 0, and without them a repeat is refused" {
-  (flags, complaint) = each(
-    ("--load-step 1000", "--angle-step"),
-    ("--angle-step 2", "--load-step"),
-    ("--load-step 0 --angle-step 2", "--load-step"),
-    ("--load-step 1000 --angle-step 0", "--angle-step"),
-    ("--load-step -1000 --angle-step 2", "--load-step"),
-    ("--load-step 1000 --angle-step 2.0000001", "--angle-step"),
-    ("", "line 3: test A2 has the same load and angle as test A1"),
-  )
-  expect_refused(repeats_table, [spans("1040", "3"), flags], complaint)
-}
 
 test "with pooling, the middle test stands for its point, and the log counts every row" {
   with_server(pool_edges_table, [spans("5000", "10"), steps("1000", "2")], () => {
@@ -466,26 +308,6 @@ test "pools are named in the order of their multiples, and not of their means or
   })
 }
 
-const demo_repeats: [u8] = embed "../demo/repeats.csv"
-
-test "the pooling demo gives README.md's answers" {
-  with_server(demo_repeats, [spans("15000", "3"), steps("10000", "2")], () => {
-    expect server_log(0).join("\n").contains("pools: 6, usable triangles: 4")
-    expect send("simulator", "ask 1\n30000 3\n19900 2.03\n25000 4.03\n").lines() == [
-      "answers 1",
-      "pooled 12621.584243 0.266402525 3567.24411 20000@2 30000@2 30000@4",
-      "measured 6437 - 2430.1069 R02 R04 R05",
-      "blended 13793.731046 0.474377421 - R05 R06 R10",
-    ]
-    expect send("simulator", "pool 2 20000@2 0\n").lines() == [
-      "tests 2 3 19976.666667 2.023333 6467.333333 6437 6494",
-      "R01 19900 2.03 6471",
-      "R02 19900 2.03 6437",
-      "R03 20130 2.01 6494",
-    ]
-  })
-}
-
 // A campaign that steers one way, with a stray test at 9 degrees.
 const one_way_table = """
   test,load,angle,force
@@ -589,15 +411,6 @@ test "a nearest point isn't turned over to where there's no answer" {
   })
 }
 
-// A campaign that steers one way, with one test at a negative angle.
-const one_negative_table = """
-  test,load,angle,force
-  A,1000,0,0
-  B,2000,0,0
-  C,1000,8,1000
-  P,1000,-2,-300
-  """
-
 test "real tests come before symmetry, which still answers beyond them" {
   with_server(one_negative_table, [spans("1500", "10"), "--mirror"], () => {
     expect send("simulator", "ask 7\n1000 -2\n1000 -1.999999\n1250 -4\n1000 -9\n").lines() == [
@@ -647,17 +460,6 @@ test "the nearer of the two offers is made, and on a tie the twin's" {
       "outside 1000 -6",
       "outside 1000 -7",
       "mirrored blended -200 0 400 A B C",
-    ]
-  })
-}
-
-test "the mirroring demo gives README.md's answers" {
-  with_server(demo_table, [spans("15000", "5"), "--mirror"], () => {
-    expect send("simulator", "ask 1\n35000 5\n35000 -5\n80000 -2\n").lines() == [
-      "answers 1",
-      "blended 20590.956353 0.550727449 1743.87003 T10 T11 T18",
-      "mirrored blended -20590.956353 -0.550727449 1743.87003 T10 T11 T18",
-      "outside 99790 -2",
     ]
   })
 }
@@ -714,30 +516,5 @@ test "the offer weighs each axis by its limit, or by its tested range if that's 
   )
   with_server(far_angle_table, [limits], () => {
     expect send("simulator", "ask 7\n2000 4\n") == "answers 7\noutside {offer}\n"
-  })
-}
-
-// `one_negative_table`, with a first column that the server has no use for.
-const numbered_table = """
-  #,test,load,angle,force
-  1,A,1000,0,0
-  2,B,2000,0,0
-  3,C,1000,8,1000
-  4,P,1000,-2,-300
-  """
-
-test "the server doesn't start with a row that's commented out" {
-  contents = each(
-    one_negative_table.replace("C,", "#C,"),
-    one_negative_table.replace("C,", " #C,"),
-    one_negative_table.replace("C,", "\"#C\","),
-    numbered_table.replace("3,C,", "#3,C,"),
-  )
-  expect_refused(contents, [spans("1500", "10")], "line 4:")
-}
-
-test "a # in the header, or later in a row, means nothing" {
-  with_server(numbered_table.replace("3,C,", "3,#C,"), [spans("1500", "10")], () => {
-    expect send("simulator", "ask 7\n1000 8\n") == "answers 7\nmeasured 1000 0 125 #C A B\n"
   })
 }
