@@ -1,7 +1,7 @@
 // Gaps, slopes and offered points, without pooling or mirroring.
 import server/scenarios { server_log }
 import ../main { send, spans, with_server }
-import ./tables { l_shaped_table, small_table }
+import ./tables { grid_cell_table, l_shaped_table, small_table }
 
 with scenarios
 
@@ -107,5 +107,16 @@ test "the offer weighs each axis by its limit, or by its tested range if that's 
   )
   with_server(far_angle_table, [limits], () => {
     expect send("simulator", "ask 7\n2000 4\n") == "answers 7\noutside {offer}\n"
+  })
+}
+
+test "a tie between diagonals, or between triangles, goes one way in either order of rows" {
+  with_server(grid_cell_table(is_reversed: each(false, true)), [spans("1500", "5")], () => {
+    expect send("simulator", "ask 7\n1750 1\n1250 3\n1500 2\n").lines() == [
+      "answers 7",
+      "blended 350 0 350 A B D",
+      "blended 750 0.6 200 A C D",
+      "blended 700 0.6 200 A C D",
+    ]
   })
 }

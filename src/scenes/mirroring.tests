@@ -57,6 +57,37 @@ test "nothing is blended between a test and a mirror image" {
   })
 }
 
+test "if the rig just missed 0, there's no force between its tests and their images" {
+  missed_zero_table = "test,load,angle,force\nA,20000,0.02,50\nB,30000,0.02,70\nC,20000,2,5000"
+  with_server(missed_zero_table, [spans("15000", "3"), "--mirror"], () => {
+    expect send("simulator", "ask 7\n25000 0\n25000 -0.01\n25000 -0.02\n").lines() == [
+      "answers 7",
+      "outside 25000 0.02",
+      "outside 25000 -0.02",
+      "mirrored blended -60 -0.002 2500 A B C",
+    ]
+  })
+}
+
+test "a repeated point is mirrored by its middle test, and beside it by its pool's mean" {
+  repeated_point_table = """
+    test,load,angle,force
+    A,1000,0,0
+    B,2000,0,0
+    C1,1000,2,380
+    C2,1000,2,400
+    C3,1000,2,480
+    """
+
+  with_server(repeated_point_table, [spans("1500", "3"), steps("1000", "2"), "--mirror"], () => {
+    expect send("simulator", "ask 7\n1000 -2\n1000 -1\n").lines() == [
+      "answers 7",
+      "mirrored measured -400 0 200 C2 A B",
+      "mirrored pooled -210 0 210 1000@0 1000@2 2000@0",
+    ]
+  })
+}
+
 test "a pooled answer is mirrored under its pools' own names, and no pool is added" {
   with_server(repeats_table, [spans("1040", "3"), steps("1000", "2"), "--mirror"], () => {
     expect send("simulator", "ask 7\n1250 0\n1250 -0.000001\n3000 -0.000001\n").lines() == [

@@ -1,7 +1,7 @@
 // Answers between pools, and requests for a pool's tests.
 import server/scenarios { server_log }
 import ../main { send, spans, steps, with_server }
-import ./tables { repeats_table }
+import ./tables { grid_cell_table, repeats_table }
 
 with scenarios
 
@@ -95,6 +95,32 @@ test "pools are named in the order of their multiples, and not of their means or
   with_server(misleading_means_table, [spans("2000", "2"), steps("1000", "1")], () => {
     expect send("simulator", "ask 7\n9300 -1.8\n")
       == "answers 7\npooled 0 0 0 9000@-2 9000@-1 10000@-2\n"
+  })
+}
+
+test "a tie between triangles of pools goes as it does between their tests" {
+  contents = grid_cell_table(is_reversed: each(false, true))
+  with_server(contents, [spans("1500", "5"), steps("1000", "4")], () => {
+    expect send("simulator", "ask 7\n1500 2\n")
+      == "answers 7\npooled 700 0.6 200 1000@0 1000@4 2000@4\n"
+  })
+}
+
+test "pools whose means are on one slanting line have no triangles, but can be listed" {
+  slanting_table = "test,load,angle,force\nA,1000,0,0\nB,2000,2,300\nC,2900,4,800\nD,3100,4,1000"
+  with_server(slanting_table, [spans("2500", "5"), steps("1000", "2")], () => {
+    expect server_log(0).join("\n").contains("pools: 3, usable triangles: 0")
+    expect send("simulator", "ask 7\n2750 3.5\n") == "answers 7\nblended 750 1 -200 B C D\n"
+    expect send("engineer", "pool 7 3000@4 0")
+      == "tests 7 2 3000 4 900 800 1000\nC 2900 4 800\nD 3100 4 1000\n"
+  })
+}
+
+test "a pool whose name is beyond the range of an angle is cited and listed" {
+  full_turn_table = "test,load,angle,force\nA,0,0,0\nB,100,0,0\nC,0,360,720"
+  with_server(full_turn_table, [spans("200", "360"), steps("100", "400")], () => {
+    expect send("simulator", "ask 7\n25 90\n") == "answers 7\npooled 180 0 2 0@0 0@400 100@0\n"
+    expect send("engineer", "pool 7 0@400 0") == "tests 7 1 0 360 720 720 720\nC 0 360 720\n"
   })
 }
 

@@ -46,6 +46,14 @@ test "pooling takes both steps, each above 0, and without them a repeat is refus
   expect_refused(repeats_table, [spans("1040", "3"), flags], complaint)
 }
 
+test "a second server on a port that's in use doesn't start, and the first goes on" {
+  flags = [spans("15", "6")]
+  with_server(small_table, flags, () => {
+    expect_start_refused(arguments_with(flags), "already in use")
+    expect send("simulator", "ask 1\n") == "answers 1\n"
+  })
+}
+
 test "the server doesn't start without its file" {
   without_server(small_table, () => {
     expect_start_refused("--tests missing.csv --port 8090 {spans("15", "6")}", "missing.csv")
@@ -61,6 +69,30 @@ test "the server doesn't start with a repeated point, or with tests that are all
     ),
   )
   expect_refused(contents, [spans("15", "6")], complaint)
+}
+
+const plain_table = "test,load,angle,force\nA,1000,0,0\nB,2000,0,0\nC,1000,4,800\n"
+
+test "a spreadsheet's file loads, with its byte order mark and CR LF" {
+  contents = concat([[0xef, 0xbb, 0xbf], plain_table.replace("\n", "\r\n")])
+  with_server(contents, [spans("1500", "5")], () => {
+    expect send("simulator", "ask 7\n1250 1\n") == "answers 7\nblended 200 0 200 A B C\n"
+  })
+}
+
+test "the server doesn't start with a file in UTF-16" {
+  // The zero byte between a CR and its LF stops the CSV reader before it looks for a column.
+  (ending, complaint) =
+    each(("\n", "no column named test"), ("\r\n", "a CR isn't followed by an LF"))
+  var contents: List<u8> = [0xff, 0xfe]
+  for byte in plain_table.replace("\n", ending).bytes { contents.put_le16(byte) }
+  expect_refused(contents, [spans("1500", "5")], complaint)
+}
+
+test "the server doesn't start with a row of empty cells, or with only a header" {
+  (contents, complaint): (Text, Str) =
+    each(("{plain_table},,,\n", "line 5"), ("test,load,angle,force\n", "at least three tests"))
+  expect_refused(contents, [spans("1500", "5")], complaint)
 }
 
 // `one_negative_table`, with a first column that the server has no use for.

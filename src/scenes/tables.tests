@@ -39,3 +39,10 @@ pub const one_negative_table = """
   C,1000,8,1000
   P,1000,-2,-300
   """
+
+// One cell of a perfect grid. Its tests are on one circle, and its two triangles are the same size.
+pub fn grid_cell_table(is_reversed: Bool) -> Text {
+  var rows: List<Text> = ["A,1000,0,0", "B,2000,0,0", "C,1000,4,800", "D,2000,4,1400"]
+  if is_reversed { rows.reverse() }
+  "test,load,angle,force\n{rows.join("\n")}"
+}
