@@ -5,8 +5,7 @@ import ./measurements { Test }
 import ./plane { Point, unit }
 import ./pool { Steps }
 import ./protocol { reply_to }
-import ./samples { at, test_at }
-import ./wording { quantity }
+import ./samples { at, request_for, test_at }
 
 type SweepCount = Int where 2 <= it <= 5
 type Degrees = Int where 3 <= it <= 30
@@ -61,8 +60,7 @@ test "once the tests span both limits, a far test changes no answer among them" 
   before = Envelope(wide.rows(), limits, steps)
   after = Envelope(wide.rows() + [test_at(0, far_angle * unit)], limits, steps)
   for point in wide.questions(margin: unit) {
-    request = "ask t\n{quantity(point.load)} {quantity(point.angle)}"
-    expect reply_to(after, request) == reply_to(before, request)
+    expect reply_to(after, request_for(point)) == reply_to(before, request_for(point))
   }
 }
 

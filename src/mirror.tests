@@ -1,25 +1,14 @@
-// A slow model of mirroring, written from the ticket. It edits the words of the lines that a server
+// A slow model of README.md's rules for --mirror. It edits the words of the lines that a server
 // without the flag gives, and knows nothing of triangles.
 import decimal
 import ./gaps { Limits }
 import ./plane { places }
 import ./pool { Steps }
 import ./protocol
-import ./samples { Small, at, evened, model_scale }
-import ./wording { quantity }
+import ./samples { FewRows, Small, Span, Step, at, evened, model_scale, request_for, rows_of }
 
-type Step = Int where 1 <= it <= 3
-type Span = Int where 2 <= it <= 9
-type FewRows = List<(Small, Small, Small)> where it.size <= 16
-
-// Three fixed rows keep the tests off one line.
-fn rows_of(drawn: FewRows) -> List<Test> {
-  numbers = [(-4, 0, 1), (3, 1, 0), (1, 4, -2)] + drawn
-  List.filled_by(numbers.size, i => {
-    (load, angle, force) = numbers[i]
-    Test { name: "T{i}", point: at(load, angle), force }
-  })
-}
+// None is at a negative angle, so they can begin a campaign that steers one way.
+const fixed_rows: [(Small, Small, Small); 3] = [(-4, 0, 1), (3, 1, 0), (1, 4, -2)]
 
 fn without_and_with_flag(rows: [Test], step: Step?, span: (Span, Span)) -> (Envelope, Envelope) {
   steps = step.map(size => Steps { load: size, angle: size })
@@ -28,8 +17,7 @@ fn without_and_with_flag(rows: [Test], step: Step?, span: (Span, Span)) -> (Enve
 }
 
 fn ask(envelope: Envelope, point: Point) -> List<Text> {
-  request = "ask t\n{quantity(point.load)} {quantity(point.angle)}"
-  reply = protocol.reply_to(envelope, request) else panic("that's a request")
+  reply = protocol.reply_to(envelope, request_for(point)) else panic("that's a request")
   reply.lines()[1].words().map(word => Text(word))
 }
 
@@ -38,7 +26,8 @@ fn opposite(word: Str) -> Text {
   if word.strip_prefix("-") is some(digits) { digits } else { "-{word}" }
 }
 
-fn ticket_line(plain: Envelope, point: Point) -> List<Text> {
+// The line if symmetry always won: at a negative angle, the twin's line, turned over.
+fn symmetric_line(plain: Envelope, point: Point) -> List<Text> {
   if point.angle >= 0 { return ask(plain, point) }
 
   twin = ask(plain, at(point.load, -point.angle))
@@ -59,16 +48,17 @@ fn distance(envelope: Envelope, from: Point, to: Point) -> Int {
   (a.load - b.load).pow(2) + (a.angle - b.angle).pow(2)
 }
 
-test "a campaign that steers one way gets just the ticket's lines" (
+test "if a campaign steers one way, each negative angle gets its twin's line, turned over" (
   drawn: FewRows,
   step: Step?,
   span: (Span, Span),
 ) {
-  rows = rows_of(drawn).map(row => Test { ..row, point: at(row.point.load, row.point.angle.abs()) })
+  rows = rows_of(fixed_rows, drawn)
+    .map(row => Test { ..row, point: at(row.point.load, row.point.angle.abs()) })
   (plain, mirroring) = without_and_with_flag(rows, step, span)
   for load in -5..=5 {
     for angle in -5..=5 {
-      expect ask(mirroring, at(load, angle)) == ticket_line(plain, at(load, angle))
+      expect ask(mirroring, at(load, angle)) == symmetric_line(plain, at(load, angle))
     }
   }
 }
@@ -78,12 +68,12 @@ test "with tests on both sides, the twin's line gives way to a real force or a b
   step: Step?,
   span: (Span, Span),
 ) {
-  (plain, mirroring) = without_and_with_flag(rows_of(drawn), step, span)
+  (plain, mirroring) = without_and_with_flag(rows_of(fixed_rows, drawn), step, span)
   for load in -5..=5 {
     for angle in -5..=5 {
       point = at(load, angle)
       own = ask(plain, point)
-      wanted = ticket_line(plain, point)
+      wanted = symmetric_line(plain, point)
       gives_way = if own[0] == "outside" and wanted[0] == "outside" {
         ask(mirroring, offer_in(wanted))[0] == "outside"
           or distance(plain, point, offer_in(own)) < distance(plain, point, offer_in(wanted))
@@ -103,7 +93,7 @@ test "the flag never changes a line that has a force without it" (
   step: Step?,
   span: (Span, Span),
 ) {
-  (plain, mirroring) = without_and_with_flag(rows_of(drawn), step, span)
+  (plain, mirroring) = without_and_with_flag(rows_of(fixed_rows, drawn), step, span)
   for load in -4..=4 {
     for angle in -4..=4 {
       own = ask(plain, at(load, angle))
@@ -117,7 +107,7 @@ test "the flag never makes an offer further off, and the offer is answered" (
   step: Step?,
   span: (Span, Span),
 ) {
-  (plain, mirroring) = without_and_with_flag(rows_of(drawn), step, span)
+  (plain, mirroring) = without_and_with_flag(rows_of(fixed_rows, drawn), step, span)
   for load in -5..=5 {
     for angle in -5..=5 {
       point = at(load, angle)

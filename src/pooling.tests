@@ -1,21 +1,10 @@
-// A slow model of pooling, written from the ticket.
+// A slow model of README.md's rules for pooling.
 import ./envelope { Envelope }
 import ./protocol
-import ./samples { Small, at, model_scale }
+import ./samples { FewRows, Small, Span, Step, at, model_scale, rows_of }
 import ./wording { quantity }
 
-type Step = Int where 1 <= it <= 5
-type Span = Int where 2 <= it <= 9
-type FewRows = List<(Small, Small, Small)> where it.size <= 24
-
-// Three fixed rows keep the tests off one line.
-fn rows_of(drawn: FewRows) -> List<Test> {
-  numbers = [(-4, -3, 1), (3, -4, 0), (1, 4, -2)] + drawn
-  List.filled_by(numbers.size, i => {
-    (load, angle, force) = numbers[i]
-    Test { name: "T{i}", point: at(load, angle), force }
-  })
-}
+const fixed_rows: [(Small, Small, Small); 3] = [(-4, -3, 1), (3, -4, 0), (1, 4, -2)]
 
 fn model_multiple(value: Int, step: Int) -> Int {
   multiples = List.filled_by(9, i => (i - 4) * step)
@@ -84,7 +73,7 @@ test "every answer is the model's, in any order of rows" (
   step: (Step, Step),
   span: (Span, Span),
 ) {
-  rows = rows_of(drawn)
+  rows = rows_of(fixed_rows, drawn)
   steps = Steps { load: step.0, angle: step.1 }
   limits = Limits { load: span.0, angle: span.1 }
   envelope = Envelope(rows, limits, steps)
@@ -117,7 +106,7 @@ test "pools of one test each cite what their tests would, even in a tie" (
   drawn: FewRows,
   span: (Span, Span),
 ) {
-  rows = model_standing(rows_of(drawn))
+  rows = model_standing(rows_of(fixed_rows, drawn))
   limits = Limits { load: span.0, angle: span.1 }
   envelope = Envelope(rows, limits, Steps { load: 1, angle: 1 })
   unpooled = Envelope(rows, limits)
@@ -141,7 +130,7 @@ test "every pool is traced as in the model, and together they list each row" (
   step: (Step, Step),
   skip: Step,
 ) {
-  rows = rows_of(drawn)
+  rows = rows_of(fixed_rows, drawn)
   steps = Steps { load: step.0, angle: step.1 }
   envelope = Envelope(rows, Limits { load: 1, angle: 1 }, steps)
   pools = model_pools(rows, steps)

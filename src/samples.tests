@@ -3,15 +3,32 @@ import ./gaps { Limits }
 import ./measurements { Test }
 import ./plane { Point, signed_area }
 import ./scale { Scale }
+import ./wording { quantity }
 
 // Generated points on a grid this small are often repeated, on one line or on one circle.
 pub type Small = Int where -4 <= it <= 4
+
+// A step, a span limit and a table for `Small` points. A row is a load, an angle and a force.
+pub type Step = Int where 1 <= it <= 5
+pub type Span = Int where 2 <= it <= 9
+pub type FewRows = List<(Small, Small, Small)> where it.size <= 24
 
 pub fn at(load: Int, angle: Int) -> Point { Point { load, angle } }
 
 pub fn test_at(load: Int, angle: Int, force: Int = 0) -> Test {
   Test { name: "{load}/{angle}", point: at(load, angle), force }
 }
+
+// The three `fixed` rows are there to keep the tests off one line.
+pub fn rows_of(fixed: [(Small, Small, Small); 3], drawn: FewRows) -> List<Test> {
+  numbers = fixed + drawn
+  List.filled_by(numbers.size, i => {
+    (load, angle, force) = numbers[i]
+    Test { name: "T{i}", point: at(load, angle), force }
+  })
+}
+
+pub fn request_for(point: Point) -> Text { "ask t\n{quantity(point.load)} {quantity(point.angle)}" }
 
 // README.md's rule: a distance measures each axis as a share of its limit, or of its tested range
 // if that's smaller. There's none if either range is empty.
