@@ -1,6 +1,7 @@
 // README.md's advice on choosing the limits, tried on drawn campaigns.
 import random
 import ./envelope { Envelope }
+import ./gaps { Limits }
 import ./measurements { Test }
 import ./plane { Point, unit }
 import ./pool { Steps }
