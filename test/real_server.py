@@ -6,6 +6,7 @@ import random
 import socket
 import subprocess
 import time
+from collections import namedtuple
 from concurrent.futures import ThreadPoolExecutor
 from decimal import Decimal
 from fractions import Fraction
@@ -14,6 +15,9 @@ from math import cos, dist, sin, tau
 PORT = int(os.environ["PORT"])
 UNIT = 10**6  # Every number here is in millionths.
 BATCH = 256
+
+# A large table, and the flags that suit it.
+Table = namedtuple("Table", "shape points spans steps", defaults=[None])
 
 
 def text(millionths):
@@ -115,42 +119,55 @@ def with_forces(points, rng):
     return {f"T{i}": (*point, rng.randrange(-(10**11), 10**11)) for i, point in enumerate(points)}
 
 
-def test_no_answered_point_is_nearer_than_the_one_offered(rng):
-    tests = with_forces({random_point(rng) for _ in range(60)}, rng)
+def check_offers_are_nearest(tests, spans, points, offered):
+    """Of the points that were asked or offered, none that's answered is nearer than an offer."""
     loads, angles, _ = zip(*tests.values())
-    points = [random_point(rng) for _ in range(3000)] + [row[:2] for row in tests.values()]
-    spans = 25_000 * UNIT, 6 * UNIT
-    with server(tests, spans):
-        offered = check_points(tests, spans, points)
-
     scale = min(spans[0], max(loads) - min(loads)), min(spans[1], max(angles) - min(angles))
 
     def scaled(point):
         return point[0] / scale[0], point[1] / scale[1]
 
     answered = [scaled(p) for p in points + list(offered.values()) if p not in offered]
-    assert 500 < len(offered) < 2500
     for point, nearest in offered.items():
         target = scaled(point)
         assert dist(target, scaled(nearest)) <= min(dist(target, p) for p in answered) + 1e-7
 
 
+def test_no_answered_point_is_nearer_than_the_one_offered(rng):
+    tests = with_forces({random_point(rng) for _ in range(60)}, rng)
+    points = [random_point(rng) for _ in range(3000)] + [row[:2] for row in tests.values()]
+    spans = 25_000 * UNIT, 6 * UNIT
+    with server(tests, spans):
+        offered = check_points(tests, spans, points)
+    assert 500 < len(offered) < 2500
+    check_offers_are_nearest(tests, spans, points, offered)
+
+
 def test_large_tables(rng, size=100_000):
     turns = [tau * i / (size // 10) for i in range(size // 10)]
-    shapes = {
-        "scattered": {random_point(rng) for _ in range(size)},
-        "grid": [(i // 250 * 250 * UNIT, i % 250 * 80_000) for i in range(size)],
-        "sweeps": [((1 + i % 4) * 25_000 * UNIT, i // 4 * 800) for i in range(size)],
-        "ring": [(int(5e10 * (1.2 + cos(t))), int(1e7 * (1 + sin(t)))) for t in turns],
-    }
-    limits = {
-        "scattered": (1200 * UNIT, 270_000),
-        "grid": (750 * UNIT, 240_000),
-        "sweeps": (75_000 * UNIT, 2400),
-        "ring": (190 * UNIT, 38_000),
-    }
-    for shape, points in shapes.items():
-        spans = limits[shape]
+    tables = [
+        Table(
+            "scattered",
+            {random_point(rng) for _ in range(size)},
+            spans=(1200 * UNIT, 270_000),
+        ),
+        Table(
+            "grid",
+            [(i // 250 * 250 * UNIT, i % 250 * 80_000) for i in range(size)],
+            spans=(750 * UNIT, 240_000),
+        ),
+        Table(
+            "sweeps",
+            [((1 + i % 4) * 25_000 * UNIT, i // 4 * 800) for i in range(size)],
+            spans=(75_000 * UNIT, 2400),
+        ),
+        Table(
+            "ring",
+            [(int(5e10 * (1.2 + cos(t))), int(1e7 * (1 + sin(t)))) for t in turns],
+            spans=(190 * UNIT, 38_000),
+        ),
+    ]
+    for shape, points, spans, _ in tables:
         tests = with_forces(points, rng)
         questions = [random_point(rng) for _ in range(2000)] + list(points)[:500]
         began = time.monotonic()
@@ -205,18 +222,27 @@ def test_large_pooled_tables(rng, size=100_000):
     def wobble(load):
         return load * UNIT + rng.randrange(-50 * UNIT, 50 * UNIT)
 
-    shapes = {
-        "repeats": [(i // 500 * 600 * UNIT, i % 100 * 200_000) for i in range(size)],
-        "logged sweeps": [(wobble(i // 2000 * 2400), i % 2000 * 10_000) for i in range(size)],
-        "a pool for each test": [random_point(rng) for _ in range(size)],
-    }
-    spans_and_steps = {
-        "repeats": ((900 * UNIT, 300_000), (600 * UNIT, 200_000)),
-        "logged sweeps": ((3000 * UNIT, 2_500_000), (2400 * UNIT, UNIT)),
-        "a pool for each test": ((1200 * UNIT, 270_000), (1, 1)),
-    }
-    for shape, points in shapes.items():
-        spans, steps = spans_and_steps[shape]
+    tables = [
+        Table(
+            "repeats",
+            [(i // 500 * 600 * UNIT, i % 100 * 200_000) for i in range(size)],
+            spans=(900 * UNIT, 300_000),
+            steps=(600 * UNIT, 200_000),
+        ),
+        Table(
+            "logged sweeps",
+            [(wobble(i // 2000 * 2400), i % 2000 * 10_000) for i in range(size)],
+            spans=(3000 * UNIT, 2_500_000),
+            steps=(2400 * UNIT, UNIT),
+        ),
+        Table(
+            "a pool for each test",
+            [random_point(rng) for _ in range(size)],
+            spans=(1200 * UNIT, 270_000),
+            steps=(1, 1),
+        ),
+    ]
+    for shape, points, spans, steps in tables:
         tests = with_forces(points, rng)
         pools = gather(tests, steps)
         at_point = {}
@@ -310,20 +336,13 @@ def test_with_both_sides_no_answered_point_is_nearer_than_the_one_offered(rng):
 
     tests = with_forces({either_side() for _ in range(60)}, rng)
     points = [either_side() for _ in range(3000)]
-    spans = 25_000 * UNIT, 6 * UNIT  # Both are under the tested ranges.
+    spans = 25_000 * UNIT, 6 * UNIT
     with server(tests, spans, mirror=True):
         lines = zip(points, ask(points))
         offered = {p: tuple(map(number, line[1:])) for p, line in lines if line[0] == "outside"}
         assert all(line[0] != "outside" for line in ask(list(offered.values())))
-
-    def scaled(point):
-        return point[0] / spans[0], point[1] / spans[1]
-
-    answered = [scaled(p) for p in points + list(offered.values()) if p not in offered]
     assert sum(angle < 0 for _, angle in offered) > 300
-    for point, nearest in offered.items():
-        target = scaled(point)
-        assert dist(target, scaled(nearest)) <= min(dist(target, p) for p in answered) + 1e-6
+    check_offers_are_nearest(tests, spans, points, offered)
 
 
 def test_the_longest_mirrored_reply():
