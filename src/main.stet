@@ -15,7 +15,7 @@ import ./measurements
 import ./plane { Quantity }
 import ./pool { Steps }
 import ./protocol
-import ./wording { quantity }
+import ./spelling { quantity }
 
 const host: Host = "127.0.0.1"
 

@@ -1,7 +1,7 @@
 // A pool is the tests that were aimed at one load and angle.
 import ./measurements { Force, Name, Test }
 import ./plane { Angle, Bounds, Load, Point }
-import ./wording { quantity, spells }
+import ./spelling { quantity, spells }
 
 part proofs/pool
 

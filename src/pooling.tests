@@ -2,7 +2,7 @@
 import ./envelope { Envelope }
 import ./protocol
 import ./samples { FewRows, Small, Span, Step, at, model_scale, rows_of }
-import ./wording { quantity }
+import ./spelling { quantity }
 
 const fixed_rows: [(Small, Small, Small); 3] = [(-4, -3, 1), (3, -4, 0), (1, 4, -2)]
 

@@ -3,7 +3,7 @@ import ./gaps { Limits }
 import ./measurements { Test }
 import ./plane { Point, signed_area }
 import ./scale { Scale }
-import ./wording { quantity }
+import ./spelling { quantity }
 
 // Generated points on a grid this small are often repeated, on one line or on one circle.
 pub type Small = Int where -4 <= it <= 4

@@ -1,13 +1,12 @@
 // How an answer, a pool or a test is written, as one line of words.
-import decimal
 import printf
 import ./envelope { Answer }
 import ./gaps { Limits }
 import ./joins { join_lacks }
 import ./measurements { Force, Name, Test }
 import ./mirror { Finding }
-import ./plane { places }
 import ./pool { Pool }
+import ./spelling { quantity, spells }
 import ./triangle { Triangle }
 
 // The longest line is "mirrored measured", a force, two slopes and three names.
@@ -67,14 +66,6 @@ spec fn cites(words: [[u8]], triangle: Triangle, limits: Limits) -> Bool {
 
 spec fn shows_slope(word: [u8], value: F64, has_run: Bool) -> Bool {
   if has_run { word == printf.format_double(value, 'g', 9) } else { word == "-" }
-}
-
-// The word is the number with all six places, but for zeros at the end of those, and a bare point.
-pub spec fn spells(word: [u8], millionths: Int) -> Bool {
-  full = fixed_point_text(millionths, 6)
-  word.is_prefix_of(full)
-    and word.size >= full.size - 7
-    and every at in word.size..full.size { full[at] == '0' or at == full.size - 7 }
 }
 
 pub fn line(finding: Finding, limits: Limits) -> Text {
@@ -191,12 +182,4 @@ pub spec fn shows_test(words: [[u8]], test: Test) -> Bool {
 fn slope(value: F64?) -> SlopeWord {
   given = value else return "-"
   SlopeWord(printf.format_double(given, 'g', 9))
-}
-
-pub fn quantity(millionths: Int) -> Text {
-  claim spells(result, millionths)
-  claim is_word(result) and not result.has('@')
-  claim if -100_000_000_000_000 <= millionths <= 100_000_000_000_000 { result.size <= 17 }
-
-  decimal.text(millionths, places).without_trailing_zeros()
 }
