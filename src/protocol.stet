@@ -1,12 +1,13 @@
 // The datagrams, which are lines of text. README.md describes them.
 import decimal
 import ./envelope { Envelope }
-import ./joins { join_splits_back }
 import ./measurements { Test }
 import ./mirror
 import ./plane { Angle, Load, Point, places }
 import ./pool { Pool }
 import ./wording { is_line, max_line_size, says, shows_test, sums_up }
+
+part proofs/protocol
 
 // The most that one UDP datagram can carry.
 pub const max_datagram_size = 65_507

@@ -2,12 +2,13 @@
 import printf
 import ./envelope { Answer }
 import ./gaps { Limits }
-import ./joins { join_lacks }
 import ./measurements { Force, Name, Test }
 import ./mirror { Finding }
 import ./pool { Pool }
 import ./spelling { quantity, spells }
 import ./triangle { Triangle }
+
+part proofs/wording
 
 // The longest line is "mirrored measured", a force, two slopes and three names.
 pub const max_line_size = 169
