@@ -3,6 +3,7 @@ import ./envelope { Answer, Envelope }
 import ./gaps { Limits }
 import ./measurements { Test }
 import ./plane { Point }
+import ./slopes { has_run_in_angle, has_run_in_load }
 import ./triangle { Triangle }
 
 // A mirrored answer is the image of the twin's, and so is already turned to the question's side.
@@ -114,8 +115,8 @@ spec fn is_triangle_image(image: Triangle, triangle: Triangle) -> Bool {
     and image.gradient().per_angle == triangle.gradient().per_angle
     and image.gradient().divisor == triangle.gradient().divisor
     and every limits: Limits {
-      limits.has_run_in_load(image) == limits.has_run_in_load(triangle)
-        and limits.has_run_in_angle(image) == limits.has_run_in_angle(triangle)
+      has_run_in_load(image, limits) == has_run_in_load(triangle, limits)
+        and has_run_in_angle(image, limits) == has_run_in_angle(triangle, limits)
     }
 }
 

@@ -38,6 +38,10 @@ pub fn Bounds.holds(self, point: Point) -> Bool {
 
 pub spec fn Bounds.covers(self, other: Bounds) -> Bool { @holds(other.low) and @holds(other.high) }
 
+pub fn Bounds.load_spread(self) -> Int { @high.load - @low.load }
+
+pub fn Bounds.angle_spread(self) -> Int { @high.angle - @low.angle }
+
 pub fn Bounds.center(self) -> Point {
   Point { load: (@low.load + @high.load) / 2, angle: (@low.angle + @high.angle) / 2 }
 }

@@ -129,8 +129,7 @@ fn is_usable(triangle: Triangle, pools: Map<Text, Pool>, limits: Limits) -> Bool
   proof joined_bounds_fit(a.bounds, a.tests, b.bounds, b.tests)
   proof joined_bounds_fit(a.bounds.joined(b.bounds), a.tests + b.tests, c.bounds, c.tests)
   proof spread_decides(bounds, tests_behind(triangle, pools), limits)
-  bounds.high.load - bounds.low.load <= limits.load
-    and bounds.high.angle - bounds.low.angle <= limits.angle
+  limits.can_span(bounds)
 }
 
 // The largest usable triangle that holds the point.

@@ -76,8 +76,7 @@ pub fn Scale.nearer(self, target: Point, first: Point, second: Point) -> Point {
 }
 
 pub fn Scale.is_wider_in_load(self, bounds: Bounds) -> Bool {
-  i128(bounds.high.load - bounds.low.load) * @angle
-    > i128(bounds.high.angle - bounds.low.angle) * @load
+  i128(bounds.load_spread()) * @angle > i128(bounds.angle_spread()) * @load
 }
 
 // The nearest place to `target` on a segment usually falls between millionths. This returns the

@@ -5,6 +5,7 @@ import ./gaps { Limits }
 import ./measurements { Force, Name, Test }
 import ./mirror { Finding }
 import ./pool { Pool }
+import ./slopes { has_run_in_angle, has_run_in_load, sound_slopes }
 import ./spelling { quantity, spells }
 import ./triangle { Triangle }
 
@@ -58,8 +59,8 @@ spec fn has_force(words: [[u8]], kind: [u8], force: Int) -> Bool {
 
 spec fn cites(words: [[u8]], triangle: Triangle, limits: Limits) -> Bool {
   words.size == 7
-    and shows_slope(words[2], triangle.slopes().per_load, limits.has_run_in_load(triangle))
-    and shows_slope(words[3], triangle.slopes().per_angle, limits.has_run_in_angle(triangle))
+    and shows_slope(words[2], triangle.slopes().per_load, has_run_in_load(triangle, limits))
+    and shows_slope(words[3], triangle.slopes().per_angle, has_run_in_angle(triangle, limits))
     and every test in triangle.tests() {
       words[4] == test.name or words[5] == test.name or words[6] == test.name
     }
@@ -111,7 +112,7 @@ inline fn cite(
   cited: [Name; 3],
   limits: Limits,
 ) -> List<Text> {
-  (per_load, per_angle) = limits.sound_slopes(triangle)
+  (per_load, per_angle) = sound_slopes(triangle, limits)
   [kind, quantity(force), slope(per_load), slope(per_angle), cited[0], cited[1], cited[2]]
 }
 

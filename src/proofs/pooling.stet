@@ -11,9 +11,7 @@ proof fn joined_bounds_fit(one: Bounds, in_one: [Test], other: Bounds, in_other:
 
 proof fn spread_decides(bounds: Bounds, tests: [Test], limits: Limits) {
   require fits(bounds, tests)
-  claim are_within(tests, limits)
-    == (bounds.high.load - bounds.low.load <= limits.load
-      and bounds.high.angle - bounds.low.angle <= limits.angle)
+  claim are_within(tests, limits) == limits.can_span(bounds)
 }
 
 // A force that's between three means is between their tests.
