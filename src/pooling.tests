@@ -125,7 +125,7 @@ fn words_of(test: Test) -> Text {
   [test.point.load, test.point.angle, test.force].map(quantity).join(" ")
 }
 
-test "every pool is traced as in the model, and together they list each row" (
+test "every pool is listed as in the model, and together they have each row" (
   drawn: FewRows,
   step: (Step, Step),
   skip: Step,

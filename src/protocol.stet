@@ -21,28 +21,28 @@ const max_listed_tests = 256
 // answered each other's errors would never stop.
 pub fn reply_to(envelope: Envelope, datagram: [u8]) -> Text? {
   spec asked = datagram.utf8_lossy().lines()
-  spec is_batch = asked.size > 0 and parse_tag(asked[0]) is not none
-  spec is_trace = asked.size == 1 and parse_trace(asked[0]) is not none
+  spec is_batch = asked.size > 0 and parse_ask_line(asked[0]) is not none
+  spec is_pool_request = asked.size == 1 and parse_pool_request(asked[0]) is not none
 
   // Every request gets a reply, and nothing else does.
-  claim (result is not none) == (is_batch or is_trace)
+  claim (result is not none) == (is_batch or is_pool_request)
 
   // Each question gets its own answer, in its own place, whatever else is in the batch.
   claim if result is some(reply) and is_batch and asked.size <= 1 + 256 {
     lines = reply.parts('\n')
     lines.size == asked.size + 1
-      and parse_tag(asked[0]) is some(tag)
+      and parse_ask_line(asked[0]) is some(tag)
       and lines[0] == "answers {tag}"
       and (every at in 1..asked.size { is_answer(lines[at], envelope, parse_question(asked[at])) })
       and lines[asked.size] == ""
   }
 
   claim if result is some(reply) and asked.size > 1 + 256 {
-    parse_tag(asked[0]) is some(tag) and reply == "error {tag} more than 256 questions\n"
+    parse_ask_line(asked[0]) is some(tag) and reply == "error {tag} more than 256 questions\n"
   }
 
-  claim if result is some(reply) and is_trace {
-    parse_trace(asked[0]) is some(trace) and is_traced(reply, envelope, trace)
+  claim if result is some(reply) and is_pool_request {
+    parse_pool_request(asked[0]) is some(request) and is_listing(reply, envelope, request)
   }
 
   // The longest reply fits in one datagram.
@@ -53,16 +53,19 @@ pub fn reply_to(envelope: Envelope, datagram: [u8]) -> Text? {
   // Invalid UTF-8 spoils only the line that it's in.
   text = datagram.utf8_lossy()
   lines = text.lines()
-  if lines[..] is [line] and parse_trace(line) is some(trace) { return trace_pool(envelope, trace) }
+  if lines[..] is [line] and parse_pool_request(line) is some(request) {
+    return list_pool(envelope, request)
+  }
 
-  tag = try parse_tag(try lines.first())
+  tag = try parse_ask_line(try lines.first())
   questions = lines[1..]
   if questions.size > max_questions { return "error {tag} more than {max_questions} questions\n" }
 
   as_lines("answers {tag}", answer_all(envelope, questions))
 }
 
-fn parse_tag(line: Str) -> Text? {
+// Returns the tag of the line that begins a batch.
+fn parse_ask_line(line: Str) -> Text? {
   spec words = line.word_list()
 
   claim if words.size == 2
@@ -141,9 +144,9 @@ fn answer_line(envelope: Envelope, question: Point?) -> Text {
 }
 
 // A request for the tests in a pool, but for the first `skip`.
-data Trace { tag: Text, name: Text, skip: Int } where is_tag(tag), skip >= 0
+data PoolRequest { tag: Text, name: Text, skip: Int } where is_tag(tag), skip >= 0
 
-fn parse_trace(line: Str) -> Trace? {
+fn parse_pool_request(line: Str) -> PoolRequest? {
   spec words = line.word_list()
 
   claim if words.size == 4
@@ -152,37 +155,37 @@ fn parse_trace(line: Str) -> Trace? {
       and (every byte in words[1] { byte is '!'..='~' })
       and 1 <= words[3].size <= 9
       and (every byte in words[3] { byte is '0'..='9' }) {
-    result is some(trace)
-      and trace.tag == words[1]
-      and trace.name == words[2]
-      and trace.skip == value_of_digits(words[3], 10)
+    result is some(request)
+      and request.tag == words[1]
+      and request.name == words[2]
+      and request.skip == value_of_digits(words[3], 10)
   } else {
     result is none
   }
 
   ["pool", tag, name, skip] = line.words().list()[..] else return none
   if not is_tag(tag) or skip.size > max_skip_digits { return none }
-  Trace { tag, name, skip: try skip.parse_digits(10) }
+  PoolRequest { tag, name, skip: try skip.parse_digits(10) }
 }
 
-spec fn is_traced(reply: [u8], envelope: Envelope, trace: Trace) -> Bool {
-  pool = envelope.pool_named(trace.name) else return reply == "error {trace.tag} no such pool\n"
+spec fn is_listing(reply: [u8], envelope: Envelope, request: PoolRequest) -> Bool {
+  pool = envelope.pool_named(request.name) else return reply == "error {request.tag} no such pool\n"
   lines = reply.parts('\n')
-  count = min(max(pool.tests.size - trace.skip, 0), 256)
+  count = min(max(pool.tests.size - request.skip, 0), 256)
   lines.size == count + 2
-    and sums_up(lines[0].parts(' '), trace.tag, pool)
+    and sums_up(lines[0].parts(' '), request.tag, pool)
     and (every at in 0..count {
-      shows_test(lines[1 + at].parts(' '), pool.tests[trace.skip + at])
+      shows_test(lines[1 + at].parts(' '), pool.tests[request.skip + at])
     })
     and lines[count + 1] == ""
 }
 
-fn trace_pool(envelope: Envelope, trace: Trace) -> Text {
-  claim is_traced(result, envelope, trace)
+fn list_pool(envelope: Envelope, request: PoolRequest) -> Text {
+  claim is_listing(result, envelope, request)
   claim result.size < 48_000
 
-  pool = envelope.pool_named(trace.name) else return "error {trace.tag} no such pool\n"
-  as_lines(wording.pool_line(trace.tag, pool), page(pool, trace.skip).map(wording.test_line))
+  pool = envelope.pool_named(request.name) else return "error {request.tag} no such pool\n"
+  as_lines(wording.pool_line(request.tag, pool), page(pool, request.skip).map(wording.test_line))
 }
 
 fn page(pool: Pool, skip: Int) -> [Test] {

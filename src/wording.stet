@@ -125,7 +125,7 @@ fn names(triangle: Triangle, first: Test?) -> [Name; 3] {
   [tests[0].name, tests[1].name, tests[2].name]
 }
 
-// The first line of the reply that traces a pool.
+// The first line of the reply to a `pool` request.
 pub fn pool_line(tag: Str, pool: Pool) -> Text {
   proved require is_word(tag), tag.size <= 64
   claim sums_up(result.parts(' '), tag, pool)

@@ -199,7 +199,7 @@ def mean_of(pool):
     return tuple(round(Fraction(sum(column), len(pool))) for column in zip(*pool.values()))
 
 
-def check_trace(name, pool, tag="t"):
+def check_listing(name, pool, tag="t"):
     forces = [force for _, _, force in pool.values()]
     numbers = map(short_text, (*mean_of(pool), min(forces), max(forces)))
     header = f"tests {tag} {len(pool)} {' '.join(numbers)}"
@@ -258,7 +258,7 @@ def test_large_pooled_tables(rng, size=100_000):
             print(f"{shape}: ready in {time.monotonic() - began:.1f} s")
             answers = ask(questions)
             for name in rng.sample(list(pools), 100):
-                check_trace(name, pools[name])
+                check_listing(name, pools[name])
         assert sum(answer[0] == "pooled" for answer in answers) > 500
         for point, answer, before in zip(questions, answers, unpooled):
             if answer[0] == "pooled":
@@ -275,7 +275,7 @@ def test_the_largest_pool(rng, size=100_000):
     steps = 150_000_000 * UNIT - 1, 700 * UNIT - 1
     [(name, pool)] = gather(tests, steps).items()
     with server(tests, (UNIT, UNIT), steps):
-        check_trace(name, pool, "t" * 64)
+        check_listing(name, pool, "t" * 64)
 
 
 def test_the_largest_datagrams_and_many_clients(_rng):

@@ -124,7 +124,7 @@ test "a pool whose name is beyond the range of an angle is cited and listed" {
   })
 }
 
-test "a pool is traced to its tests, but for those that are skipped" {
+test "a pool's tests are listed, but for those that are skipped" {
   header = "tests 7 3 1000 0 110 90 140\n"
   with_server(repeats_table, [spans("1040", "3"), steps("1000", "2")], () => {
     expect send("engineer", "pool 7 1000@0 0\n")
