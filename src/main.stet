@@ -19,17 +19,17 @@ import ./spelling { quantity }
 
 const host: Host = "127.0.0.1"
 
-type Span = Quantity where it > 0
+type Positive = Quantity where it > 0
 
 // Interpolates between tire tests, and refuses to go beyond them.
 data Options is cli.Cli {
-  tests: cli.File,       // a CSV file with the columns test, load, angle and force
-  port: net.Port,        // the UDP port on 127.0.0.1, or 0 for any free one
-  max_load_span: Span,   // a triangle whose loads differ by more than this is a gap
-  max_angle_span: Span,  // a triangle whose angles differ by more than this is a gap
-  load_step: Span?,      // pool the tests whose loads round to one multiple of this
-  angle_step: Span?,     // and whose angles round to one multiple of this
-  mirror: Bool,          // also answer at negative angles, taking the tire to be symmetric
+  tests: cli.File,           // a CSV file with the columns test, load, angle and force
+  port: net.Port,            // the UDP port on 127.0.0.1, or 0 for any free one
+  max_load_span: Positive,   // a triangle whose loads differ by more than this is a gap
+  max_angle_span: Positive,  // a triangle whose angles differ by more than this is a gap
+  load_step: Positive?,      // pool the tests whose loads round to one multiple of this
+  angle_step: Positive?,     // and whose angles round to one multiple of this
+  mirror: Bool,              // also answer at negative angles, taking the tire to be symmetric
 }
 
 data MissingStep { flag: Literal }

@@ -58,16 +58,16 @@ pub fn parse(text: Str, may_repeat_points: Bool = false) -> List<Test> {
   }
 
   // None comes from a row that begins with #, whichever column is first.
-  claim every parse_row(_, reader) returned _ { not is_commented_out(reader.row) }
+  claim every parse_row(_, source) returned _ { not is_commented_out(source.row) }
 
   claim before parse_row(used, _) { last read_header returned header and header == used }
 
   // csv.named_reader would refuse a name that's repeated among the other columns.
-  var rows = csv.reader(text, ',')
-  header = read_header(edit rows)
+  var reader = csv.reader(text, ',')
+  header = read_header(edit reader)
 
   var tests = List<Test>(), names = Set<Text>(), positions = Map<Point, Size>()
-  while rows.next() {
+  while reader.next() {
     invariant csv.Reader.next.calls.size == tests.size + 1
     invariant every earlier in tests { names.has(earlier.name) }
     invariant if not may_repeat_points {
@@ -75,10 +75,10 @@ pub fn parse(text: Str, may_repeat_points: Bool = false) -> List<Test> {
         and every earlier in tests { positions.has(earlier.point) }
     }
 
-    test = parse_row(header, rows)
-    if not names.add(test.name) { fail Problem.repeated_name(rows.line, test.name) }
+    test = parse_row(header, reader)
+    if not names.add(test.name) { fail Problem.repeated_name(reader.line, test.name) }
     if not may_repeat_points and positions.put(test.point, tests.size) is some(earlier) {
-      fail Problem.repeated_point(rows.line, test.name, tests[earlier].name)
+      fail Problem.repeated_point(reader.line, test.name, tests[earlier].name)
     }
 
     tests.push(test)
@@ -87,37 +87,39 @@ pub fn parse(text: Str, may_repeat_points: Bool = false) -> List<Test> {
   tests
 }
 
-fn read_header(edit rows: csv.Reader) -> List<Text> {
+fn read_header(edit reader: csv.Reader) -> List<Text> {
   claim csv.Reader.next.calls.size == 1
 
-  if not rows.next() { return [] }
-  rows.row.map(column => column.trim().lower_ascii())
+  if not reader.next() { return [] }
+  reader.row.map(column => column.trim().lower_ascii())
 }
 
-fn parse_row(header: [Text], row: csv.Reader) -> Test {
-  claim if succeeds { not is_commented_out(row.row) }
+fn parse_row(header: [Text], reader: csv.Reader) -> Test {
+  claim if succeeds { not is_commented_out(reader.row) }
   claim if succeeds {
-    row.row.size == header.size
+    reader.row.size == header.size
       and header.find("test") is some(at)
-      and result.name == row.row[at].trim()
-      and has_number(header, row.row, "load", result.point.load)
-      and has_number(header, row.row, "angle", result.point.angle)
-      and has_number(header, row.row, "force", result.force)
+      and result.name == reader.row[at].trim()
+      and has_number(header, reader.row, "load", result.point.load)
+      and has_number(header, reader.row, "angle", result.point.angle)
+      and has_number(header, reader.row, "force", result.force)
   }
 
   // The file can't say whether that's a comment or a name.
-  if row.row.first() is some(first) and first.trim().starts_with("#") {
-    fail Problem.commented_out(row.line)
+  if reader.row.first() is some(first) and first.trim().starts_with("#") {
+    fail Problem.commented_out(reader.line)
   }
 
-  if row.row.size != header.size {
-    fail csv.ParseError { line: row.line, kind: :wrong_cell_count }
+  if reader.row.size != header.size {
+    fail csv.ParseError { line: reader.line, kind: :wrong_cell_count }
   }
 
-  name = Name.of(cell(header, row, "test")) else fail Problem.bad_name(row.line)
-  load = Load.of(number(header, row, "load")) else fail Problem.bad_number(row.line, "load")
-  angle = Angle.of(number(header, row, "angle")) else fail Problem.bad_number(row.line, "angle")
-  force = Force.of(number(header, row, "force")) else fail Problem.bad_number(row.line, "force")
+  name = Name.of(cell(header, reader, "test")) else fail Problem.bad_name(reader.line)
+  load = Load.of(number(header, reader, "load")) else fail Problem.bad_number(reader.line, "load")
+  angle =
+    Angle.of(number(header, reader, "angle")) else fail Problem.bad_number(reader.line, "angle")
+  force =
+    Force.of(number(header, reader, "force")) else fail Problem.bad_number(reader.line, "force")
   Test { name, point: Point { load, angle }, force }
 }
 
@@ -134,12 +136,13 @@ spec fn has_number(header: [Text], cells: [Text], column: Str, millionths: Int) 
     and decimal.read(cells[at].trim(), 6) == millionths
 }
 
-fn cell(header: [Text], row: csv.Reader, column: Str) -> Text {
+fn cell(header: [Text], reader: csv.Reader, column: Str) -> Text {
   at = header.find(column) else fail Problem.missing_column(column)
   if header.count(name => name == column) > 1 { fail Problem.repeated_column(column) }
-  row.row[at].trim()
+  reader.row[at].trim()
 }
 
-fn number(header: [Text], row: csv.Reader, column: Str) -> Int {
-  decimal.read(cell(header, row, column), places) else fail Problem.bad_number(row.line, column)
+fn number(header: [Text], reader: csv.Reader, column: Str) -> Int {
+  decimal.read(cell(header, reader, column), places)
+    else fail Problem.bad_number(reader.line, column)
 }

@@ -49,7 +49,8 @@ pub fn find(envelope: Envelope, point: Point) -> Finding {
   // It never makes the offer further off.
   claim if result.answer is :outside(offered) {
     envelope.answer(point) is :outside(own)
-      and envelope.scale.separation(point, offered) <= envelope.scale.separation(point, own)
+      and envelope.scale.exact_squared_distance(point, offered)
+        <= envelope.scale.exact_squared_distance(point, own)
   }
 
   // The offer is the twin's, turned over, unless that's refused or the point's own is nearer.
@@ -57,11 +58,12 @@ pub fn find(envelope: Envelope, point: Point) -> Finding {
     envelope.answer(point) is :outside(own)
       and envelope.answer(twin) is :outside(nearest)
       and if is_answered(envelope, twin_of(nearest))
-          and envelope.scale.separation(twin, nearest) <= envelope.scale.separation(point, own) {
-            offered == twin_of(nearest)
-          } else {
-            offered == own
-          }
+          and envelope.scale.exact_squared_distance(twin, nearest)
+            <= envelope.scale.exact_squared_distance(point, own) {
+              offered == twin_of(nearest)
+            } else {
+              offered == own
+            }
   }
 
   // Tests that were run at negative angles outrank any image.

@@ -1,6 +1,6 @@
 // The outline of a set of points, which is their convex hull. It's found without any triangles, so
 // that it can be used to check them.
-import ./plane { Point, signed_area }
+import ./plane { Point, signed_area, unit }
 
 part proofs/outline
 
@@ -22,8 +22,11 @@ pub fn sides_around(points: Set<Point>) -> List<Side> {
 
 fn opposite(point: Point) -> Point { Point { load: -point.load, angle: -point.angle } }
 
+// This is more than any two angles differ by, so the least step in load outweighs them.
+const load_weight = 2 * 360 * unit + 1
+
 // Orders points by load and then by angle. It's linear, which the proof relies on.
-fn rank(point: Point) -> i128 { i128(point.load) * 1_000_000_000 + point.angle }
+fn rank(point: Point) -> i128 { i128(point.load) * load_weight + point.angle }
 
 fn lower_sides(points: Set<Point>) -> List<Side> {
   claim every side in result { side.encloses(points.keys()) }

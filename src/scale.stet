@@ -31,7 +31,7 @@ pub fn Scale.is_in_circle(self, a: Point, b: Point, c: Point, point: Point) -> B
 
   var estimate = 0.0, magnitude = 0.0
   for (corner, area) in terms {
-    term = @squared_distance(corner, point) * F64(area)
+    term = @rough_squared_distance(corner, point) * F64(area)
     estimate += term
     magnitude += term.abs()
   }
@@ -41,14 +41,14 @@ pub fn Scale.is_in_circle(self, a: Point, b: Point, c: Point, point: Point) -> B
 
   var exact = Integer.from_int(0)
   for (corner, area) in terms {
-    exact = exact.add(@exact_separation(corner, point).mul(Integer.from_i128(area)))
+    exact = exact.add(@big_squared_distance(corner, point).mul(Integer.from_i128(area)))
   }
 
   exact.sign() > 0
 }
 
 // The squared distance, times a constant that makes it a whole number.
-pub spec fn Scale.separation(self, a: Point, b: Point) -> Int {
+pub spec fn Scale.exact_squared_distance(self, a: Point, b: Point) -> Int {
   across = (a.load - b.load) * @angle
   up = (a.angle - b.angle) * @load
   across * across + up * up
@@ -65,9 +65,9 @@ pub fn Scale.is_nearer(self, target: Point, a: Point, than: Point) -> Bool {
 // Floats can break a tie either way, so this is for where a tie has a rule. It's too slow for a
 // search.
 pub fn Scale.is_exactly_nearer(self, target: Point, a: Point, than: Point) -> Bool {
-  claim result == (@separation(target, a) < @separation(target, than))
+  claim result == (@exact_squared_distance(target, a) < @exact_squared_distance(target, than))
 
-  @exact_separation(target, a).sub(@exact_separation(target, than)).sign() < 0
+  @big_squared_distance(target, a).sub(@big_squared_distance(target, than)).sign() < 0
 }
 
 // A tie goes to `first`.
@@ -109,14 +109,15 @@ fn bracket(from: Int, to: Int, share: F64) -> (Int, Int) {
   (from + below, from + above)
 }
 
-fn Scale.squared_distance(self, a: Point, b: Point) -> F64 {
+// In floats, and without the constant that `exact_squared_distance` has.
+fn Scale.rough_squared_distance(self, a: Point, b: Point) -> F64 {
   across = F64(a.load - b.load) / F64(@load)
   up = F64(a.angle - b.angle) / F64(@angle)
   across * across + up * up
 }
 
-fn Scale.exact_separation(self, a: Point, b: Point) -> Integer {
-  claim result.value() == @separation(a, b)
+fn Scale.big_squared_distance(self, a: Point, b: Point) -> Integer {
+  claim result.value() == @exact_squared_distance(a, b)
 
   across = Integer.from_i128(i128(a.load - b.load) * @angle)
   up = Integer.from_i128(i128(a.angle - b.angle) * @load)

@@ -14,6 +14,10 @@ part proofs/wording
 // The longest line is "mirrored measured", a force, two slopes and three names.
 pub const max_line_size = 169
 
+// "tests", a tag, a count and five numbers, with a space before each but the first. No count or
+// number is longer than 17 bytes.
+const max_pool_line_size = "tests".size + (1 + 64) + 6 * (1 + 17)
+
 // The longest that C's "%.9g" writes is like "-1.23456789e-308". printf has no claim that says so,
 // and so each slope is checked as it's written.
 type SlopeWord = Text where it.size <= 16 and is_word(it)
@@ -129,7 +133,7 @@ fn names(triangle: Triangle, first: Test?) -> [Name; 3] {
 pub fn pool_line(tag: Str, pool: Pool) -> Text {
   proved require is_word(tag), tag.size <= 64
   claim sums_up(result.parts(' '), tag, pool)
-  claim result.size <= 200 and not result.has('\n')
+  claim result.size <= max_pool_line_size and not result.has('\n')
 
   words: List<Text> = [
     "tests",
