@@ -17,53 +17,30 @@ spec fn is_answered(envelope: Envelope, point: Point) -> Bool {
 
 pub fn find(envelope: Envelope, point: Point) -> Finding {
   spec is_reflected = envelope.may_mirror and point.angle < 0
+  spec plain = envelope.answer(point)
   spec twin = twin_of(point)
 
-  // Without the flag, or at an angle of 0 or more, symmetry changes nothing.
-  claim if not is_reflected { result == Finding { answer: envelope.answer(point) } }
+  // Symmetry only changes a refusal, with the flag, at a negative angle.
+  claim if not is_reflected or plain is not :outside(_) { result == Finding { answer: plain } }
 
-  // Nor does it change an answer that has a force without it.
-  claim if envelope.answer(point) is not :outside(_) {
-    result == Finding { answer: envelope.answer(point) }
-  }
-
-  // A force is either marked and the opposite of its twin's, or else is the point's own.
+  // It gives a force just if the twin has one. That force is marked, and is the twin's opposite.
   claim result.is_mirrored
     == (is_reflected and envelope.is_tested(twin) and not envelope.is_tested(point))
 
   claim if result.is_mirrored { is_image(result.answer, envelope.answer(twin)) }
-  claim if not result.is_mirrored and result.answer is not :outside(_) {
-    result.answer == envelope.answer(point)
-  }
-
-  // Symmetry never hides a measurement, refuses a tested point or offers one that it would refuse.
-  claim every row in envelope.rows {
-    if row.point == point {
-      not result.is_mirrored and result.answer is :measured(found, _) and found.point == point
-    }
-  }
-
   claim (result.answer is :outside(_)) == not is_answered(envelope, point)
-  claim if result.answer is :outside(offered) { is_answered(envelope, offered) }
 
-  // It never makes the offer further off.
+  // It never offers a point that it would refuse, or one that's further off.
   claim if result.answer is :outside(offered) {
-    envelope.answer(point) is :outside(own)
-      and envelope.scale.exact_squared_distance(point, offered)
-        <= envelope.scale.exact_squared_distance(point, own)
+    is_answered(envelope, offered)
+      and plain is :outside(own)
+      and not is_nearer(envelope, point, own, than: offered)
   }
 
-  // The offer is the twin's, turned over, unless that's refused or the point's own is nearer.
   claim if is_reflected and result.answer is :outside(offered) {
-    envelope.answer(point) is :outside(own)
+    plain is :outside(own)
       and envelope.answer(twin) is :outside(nearest)
-      and if is_answered(envelope, twin_of(nearest))
-          and envelope.scale.exact_squared_distance(twin, nearest)
-            <= envelope.scale.exact_squared_distance(point, own) {
-              offered == twin_of(nearest)
-            } else {
-              offered == own
-            }
+      and offered == choose_offer(envelope, point, own, twin_of(nearest))
   }
 
   // Tests that were run at negative angles outrank any image.
@@ -74,12 +51,28 @@ pub fn find(envelope: Envelope, point: Point) -> Finding {
   image = image_of(envelope.answer(twin_of(point)))
   :outside(turned) = image else return Finding { answer: image, is_mirrored: true }
   :outside(own) = envelope.answer(point) else never
+  Finding { answer: :outside(choose_offer(envelope, point, own, turned)) }
+}
 
-  // Such tests may be the nearest to the twin, and then its offer lands at a positive angle, where
-  // nothing is mirrored.
+// `own` is the point's nearest, and `turned` is its twin's nearest, turned over.
+fn choose_offer(envelope: Envelope, point: Point, own: Point, turned: Point) -> Point {
+  proved require envelope.may_mirror, envelope.is_tested(twin_of(turned))
+
+  // The offer is the twin's, unless that's refused or the point's own is nearer.
+  claim if is_answered(envelope, turned) and not is_nearer(envelope, point, own, than: turned) {
+    result == turned
+  } else {
+    result == own
+  }
+
+  // If the twin's nearest is at a negative angle, it turns over to where nothing is mirrored.
   is_refused = turned.angle > 0 and not envelope.holds(turned)
-  is_beaten = envelope.scale.is_exactly_nearer(point, own, turned)
-  Finding { answer: :outside(if is_refused or is_beaten { own } else { turned }) }
+  if is_refused or envelope.scale.is_exactly_nearer(point, own, turned) { own } else { turned }
+}
+
+spec fn is_nearer(envelope: Envelope, target: Point, a: Point, than: Point) -> Bool {
+  envelope.scale.exact_squared_distance(target, a)
+    < envelope.scale.exact_squared_distance(target, than)
 }
 
 fn twin_of(point: Point) -> Point {
