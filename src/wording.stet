@@ -14,9 +14,9 @@ part proofs/wording
 // The longest line is "mirrored measured", a force, two slopes and three names.
 pub const max_line_size = 169
 
-// "tests", a tag, a count and five numbers, with a space before each but the first. No count or
-// number is longer than 17 bytes.
-const max_pool_line_size = "tests".size + (1 + 64) + 6 * (1 + 17)
+// "tests", a tag, a count as long as any Int and five quantities, with a space before each word but
+// the first.
+const max_pool_line_size = "tests".size + (1 + 64) + (1 + 20) + 5 * (1 + 17)
 
 // The longest that C's "%.9g" writes is like "-1.23456789e-308". printf has no claim that says so,
 // and so each slope is checked as it's written.
