@@ -5,11 +5,10 @@ import ./measurements { Force, Name, Test }
 import ./plane { Point }
 import ./pooling { Pooling, are_within, stays_within_tests, tests_behind }
 import ./pool { Pool, Steps, are_pools_of }
-import ./region { Region }
 import ./repeats { is_middle, standing_tests }
 import ./scale { Scale }
+import ./surface { Surface, are_delaunay, has_real_corners, triangles_in }
 import ./triangle { Triangle }
-import ./triangulation { corners_of, has_real_corners, join, pieces_of, triangulate }
 
 // The triangle gives an answer any slopes that it has. A test with only gaps around it has none.
 pub type Answer =
@@ -22,40 +21,39 @@ pub type Envelope {
   pub readonly rows: ProofOnly<List<Test>>,
   pub readonly row_count: Size,
   pub readonly tests: Map<Point, Test>,  // the row that stands for each point
-  pub readonly triangle_count: Size,     // without the gaps
-  pub readonly gap_count: Size,
   pub readonly limits: Limits,
   pub readonly pooling: Pooling?,
   pub readonly may_mirror: Bool,
-  pub readonly scale: Scale,
-  region: Region,
-  triangles: ProofOnly<List<Triangle>>,  // with the gaps
+  pub readonly surface: Surface,  // the triangles that it drops are the gaps
 }
   claim @row_count == @rows.size
   claim every point, test in @tests { test.point == point and @rows.has(test) }
   claim every row in @rows { @tests.has(row.point) }
   claim every point, test in @tests { is_middle(test, @rows.filter(row => row.point == point)) }
-  claim every triangle in @triangles { has_real_corners(triangle, @tests) }
+  claim every triangle in @surface.triangles { has_real_corners(triangle, @tests) }
   claim if @pooling is some(pooling) {
     pooling.limits == @limits and are_pools_of(pooling.pools, @rows, pooling.steps)
   }
   // The triangles leave no hole among the tests.
-  claim covers(@triangles, @tests.keys())
+  claim covers(@surface.triangles, @tests.keys())
   // The region has every test's point and every triangle that isn't a gap, and nothing else.
-  claim every point: Point { @region.has(:point(point)) == @tests.has(point) }
+  claim every point: Point { @surface.region.has(:point(point)) == @tests.has(point) }
   claim every triangle: Triangle {
-    @region.has(:triangle(triangle)) == (@triangles.has(triangle) and @limits.allow(triangle))
+    @surface.region.has(:triangle(triangle))
+      == (@surface.triangles.has(triangle) and @limits.allow(triangle))
   }
 
 // The triangle joins real tests, and isn't a gap.
 pub spec fn Envelope.is_evidence(self, triangle: Triangle) -> Bool {
-  @triangles.has(triangle) and has_real_corners(triangle, @tests) and @limits.allow(triangle)
+  @surface.triangles.has(triangle)
+    and has_real_corners(triangle, @tests)
+    and @limits.allow(triangle)
 }
 
 // The tested region is the tests' own points, and the triangles that aren't gaps.
 pub spec fn Envelope.is_tested(self, point: Point) -> Bool {
   @tests.has(point)
-    or any triangle in @triangles { @limits.allow(triangle) and triangle.holds(point) }
+    or any triangle in @surface.triangles { @limits.allow(triangle) and triangle.holds(point) }
 }
 
 pub data NoTriangles {}
@@ -78,39 +76,24 @@ pub fn Envelope.new(
 
   claim if succeeds and standing_tests(rows) returns standing { identical(result.tests, standing) }
 
-  // It has all the triangles that `delaunay` finds, and no others.
-  claim if succeeds { Scale.of_points(result.tests.keys(), limits) == result.scale }
-  claim if succeeds and triangulate(result.tests, result.scale) returns corners {
-    corners_of(result.triangles) == corners
+  claim if succeeds {
+    Scale.of_points(result.tests.keys(), limits) == result.surface.scale
   }
 
-  claim if fails
-      and standing_tests(rows) returns standing
-      and Scale.of_points(standing.keys(), limits) is some(scale)
-      and triangulate(standing, scale) returns corners {
-    corners.is_empty()
-  }
+  claim if succeeds { are_delaunay(result.surface.triangles, result.tests, limits) }
+  claim if fails and standing_tests(rows) returns standing { are_delaunay([], standing, limits) }
 
   tests = standing_tests(rows)
-  scale = Scale.of_points(tests.keys(), limits) else fail NoTriangles {}
-  triangles = join(tests, scale)
-  if triangles.is_empty() { fail NoTriangles {} }
-
-  kept = triangles.filter(triangle => limits.allow(triangle))
-  triangle_count = kept.size
-  region = Region(pieces_of(kept, tests), scale)
+  surface = Surface.between(tests, limits, triangle => limits.allow(triangle))
+    else fail NoTriangles {}
   Envelope {
     rows: proof_only(rows),
     row_count: rows.size,
     tests,
-    triangle_count,
-    gap_count: triangles.size - triangle_count,
     limits,
     pooling: steps.map(given => Pooling(rows, given, limits)),
     may_mirror,
-    scale,
-    region,
-    triangles: proof_only(triangles),
+    surface,
   }
 }
 
@@ -137,7 +120,9 @@ pub fn Envelope.answer(self, point: Point) -> Answer {
   }
 
   claim if result is :measured(test, none) {
-    every triangle in @triangles { not (@limits.allow(triangle) and triangle.tests().has(test)) }
+    every triangle in @surface.triangles {
+      not (@limits.allow(triangle) and triangle.tests().has(test))
+    }
   }
 
   // A blend comes from real tests that surround the point, and stays within their forces.
@@ -150,13 +135,13 @@ pub fn Envelope.answer(self, point: Point) -> Answer {
 
   // Where triangles meet, the largest is cited, and not a sliver beside it.
   claim if result is :measured(test, some(cited)) {
-    every other in @triangles {
+    every other in @surface.triangles {
       if @limits.allow(other) and other.tests().has(test) { other.area() <= cited.area() }
     }
   }
 
   claim if result is :blended(_, cited) {
-    every other in @triangles {
+    every other in @surface.triangles {
       if @limits.allow(other) and other.holds(point) { other.area() <= cited.area() }
     }
   }
@@ -171,7 +156,7 @@ pub fn Envelope.answer(self, point: Point) -> Answer {
   }
 
   claim if @pooling is some(pooling) and result is (:blended(_, _) | :pooled(_, _, _)) {
-    every other in pooling.triangles {
+    every other in triangles_in(pooling.surface) {
       if pooling.can_use(other) and other.holds(point) {
         result is :pooled(_, cited, _) and other.area() <= cited.area()
       }
@@ -190,8 +175,11 @@ pub fn Envelope.answer(self, point: Point) -> Answer {
   claim (result is :outside(_)) == not @is_tested(point)
   claim if result is :outside(nearest) { @is_tested(nearest) }
 
-  if @tests.get(point) is some(test) { return :measured(test, @region.triangle_at(point, :corner)) }
-  triangle = @region.triangle_at(point) else return :outside(@region.nearest(point, @scale))
+  if @tests.get(point) is some(test) {
+    return :measured(test, @surface.region.triangle_at(point, :corner))
+  }
+
+  triangle = @surface.region.triangle_at(point) else return :outside(@surface.nearest(point))
   prove @is_tested(point)
   if @pooling is some(pooling) and pooling.triangle_at(point) is some(of_pools) {
     force = of_pools.blend(point)
@@ -206,7 +194,7 @@ pub fn Envelope.answer(self, point: Point) -> Answer {
 pub fn Envelope.holds(self, point: Point) -> Bool {
   claim result == @is_tested(point)
 
-  @tests.has(point) or @region.triangle_at(point) is not none
+  @tests.has(point) or @surface.region.triangle_at(point) is not none
 }
 
 pub fn Envelope.pool_named(self, name: Str) -> read Pool? {
@@ -218,7 +206,7 @@ pub fn Envelope.pool_named(self, name: Str) -> read Pool? {
 // A point that's among the tests is only flagged if it's in a triangle that's too long.
 pub proof fn only_gaps_are_refused(envelope: Envelope, point: Point) {
   require is_among(point, envelope.tests.keys()), envelope.answer(point) is :outside(_)
-  claim any triangle in envelope.triangles {
+  claim any triangle in envelope.surface.triangles {
     triangle.holds(point) and not envelope.limits.allow(triangle)
   }
 }
@@ -231,7 +219,7 @@ pub proof fn nothing_is_extrapolated(envelope: Envelope, point: Point) {
 
   claim envelope.answer(point) is :outside(_)
 
-  if envelope.triangles.first_where(triangle => triangle.holds(point)) is some(triangle) {
+  if envelope.surface.triangles.first_where(triangle => triangle.holds(point)) is some(triangle) {
     prove every test in triangle.tests() { envelope.tests.has(test.point) }
     coverage.between_is_among(point, triangle, points)
   }

@@ -51,16 +51,16 @@ test "a measured point takes its slopes from a triangle that it's a corner of" (
     if triangle is some(around) { expect around.tests().has(test) }
 
     // Asking for a corner loses nothing, since no other triangle holds a test.
-    expect triangle == envelope.region.triangle_at(test.point)
+    expect triangle == envelope.surface.region.triangle_at(test.point)
   }
 }
 
 test "a stretch that's over the limit is a gap, but its edges aren't" {
   limits = Limits { load: 30, angle: 6 }
-  expect envelope_of(grid([0, 10, 20, 50], [0, 4]), limits).gap_count == 0
+  expect envelope_of(grid([0, 10, 20, 50], [0, 4]), limits).surface.dropped_count == 0
 
   by_load = envelope_of(grid([0, 10, 20, 51], [0, 4]), limits)
-  expect by_load.gap_count == 2
+  expect by_load.surface.dropped_count == 2
   expect by_load.answer(at(20, 2)) is :blended(_, _)
   expect by_load.answer(at(21, 2)) == :outside(at(20, 2))
   expect by_load.answer(at(50, 3)) == :outside(at(51, 4))
@@ -72,9 +72,9 @@ test "a stretch that's over the limit is a gap, but its edges aren't" {
 
 test "each limit is for its own axis" {
   tests = grid([0, 10, 20, 51], [0, 4])
-  expect envelope_of(tests, Limits { load: 31, angle: 4 }).gap_count == 0
-  expect envelope_of(tests, Limits { load: 30, angle: 4 }).gap_count == 2
-  expect envelope_of(tests, Limits { load: 31, angle: 3 }).gap_count == 6
+  expect envelope_of(tests, Limits { load: 31, angle: 4 }).surface.dropped_count == 0
+  expect envelope_of(tests, Limits { load: 30, angle: 4 }).surface.dropped_count == 2
+  expect envelope_of(tests, Limits { load: 31, angle: 3 }).surface.dropped_count == 6
 }
 
 test "a test with only gaps around it is still returned, with no slopes" {

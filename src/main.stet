@@ -169,14 +169,13 @@ fn load_envelope(options: Options) -> Envelope {
 
 // A damaged file may load, and then only the count of tests shows it.
 fn log_summary(envelope: Envelope) {
-  Log.line(
-    "tests: {envelope.row_count}, triangles: {envelope.triangle_count}, gaps: {envelope.gap_count}"
-  )
+  (kept, gaps) = (envelope.surface.kept_count, envelope.surface.dropped_count)
+  Log.line("tests: {envelope.row_count}, triangles: {kept}, gaps: {gaps}")
   load = quantity(envelope.limits.load)
   angle = quantity(envelope.limits.angle)
   Log.line("a gap spans more than {load} in load or {angle} in angle")
   if envelope.pooling is some(pooling) {
-    Log.line("pools: {pooling.pools.size}, usable triangles: {pooling.usable_count}")
+    Log.line("pools: {pooling.pools.size}, usable triangles: {pooling.usable_count()}")
   }
 }
 

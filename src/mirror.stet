@@ -67,12 +67,13 @@ fn choose_offer(envelope: Envelope, point: Point, own: Point, turned: Point) -> 
 
   // If the twin's nearest is at a negative angle, it turns over to where nothing is mirrored.
   is_refused = turned.angle > 0 and not envelope.holds(turned)
-  if is_refused or envelope.scale.is_exactly_nearer(point, own, turned) { own } else { turned }
+  is_beaten = envelope.surface.scale.is_exactly_nearer(point, own, turned)
+  if is_refused or is_beaten { own } else { turned }
 }
 
 spec fn is_nearer(envelope: Envelope, target: Point, a: Point, than: Point) -> Bool {
-  envelope.scale.exact_squared_distance(target, a)
-    < envelope.scale.exact_squared_distance(target, than)
+  envelope.surface.scale.exact_squared_distance(target, a)
+    < envelope.surface.scale.exact_squared_distance(target, than)
 }
 
 fn twin_of(point: Point) -> Point {

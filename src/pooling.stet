@@ -3,26 +3,25 @@ import ./gaps { Limits }
 import ./measurements { Name, Test }
 import ./plane { Bounds, Point }
 import ./pool { Pool, Steps, are_pools_of, gather, touches }
-import ./region { Region }
-import ./scale { Scale }
+import ./surface { Surface, are_delaunay, triangles_in }
 import ./triangle { Triangle }
-import ./triangulation { corners_of, join, pieces_of, triangulate }
 
 part proofs/pooling
 
 // A triangle's corners are the means of its pools.
 pub type Pooling {
   pub readonly pools: Map<Text, Pool>,
-  pub readonly usable_count: Size,
   pub readonly steps: ProofOnly<Steps>,
   pub readonly limits: ProofOnly<Limits>,
-  pub readonly triangles: ProofOnly<List<Triangle>>,  // usable or not
-  region: Region?,  // none if the means are all at one load, or at one angle
+  pub readonly surface: Surface?,  // none if the means are all on one line
 }
-  claim every triangle in @triangles { joins_pools(triangle, @pools) }
-  claim every triangle: Triangle {
-    (@region is some(region) and region.has(:triangle(triangle)))
-      == (@triangles.has(triangle) and are_within(tests_behind(triangle, @pools), @limits))
+  claim every triangle in triangles_in(@surface) { joins_pools(triangle, @pools) }
+  // The triangles that it keeps are just the usable ones.
+  claim if @surface is some(surface) {
+    every triangle: Triangle {
+      surface.region.has(:triangle(triangle))
+        == (surface.triangles.has(triangle) and are_within(tests_behind(triangle, @pools), @limits))
+    }
   }
 
 spec fn joins_pools(triangle: Triangle, pools: Map<Text, Pool>) -> Bool {
@@ -52,7 +51,7 @@ pub spec fn are_within(tests: [Test], limits: Limits) -> Bool {
 }
 
 pub spec fn Pooling.can_use(self, triangle: Triangle) -> Bool {
-  @triangles.has(triangle)
+  triangles_in(@surface).has(triangle)
     and joins_pools(triangle, @pools)
     and are_within(tests_behind(triangle, @pools), @limits)
 }
@@ -62,49 +61,16 @@ pub fn Pooling.new(rows: [Test], steps: Steps, limits: Limits) -> Pooling {
     and result.limits == limits
     and are_pools_of(result.pools, rows, steps)
 
-  // It has all the triangles that `delaunay` finds among the means, and no others.
   claim if means_of(result.pools) returns means {
-    match Scale.of_points(means.keys(), limits) {
-      some(scale) => if triangulate(means, scale) returns corners {
-        corners_of(result.triangles) == corners
-      }
-      none => result.triangles.is_empty()
-    }
+    are_delaunay(triangles_in(result.surface), means, limits)
   }
 
   pools = gather(rows, steps)
-  means = means_of(pools)
-  scale = Scale.of_points(means.keys(), limits)
-  triangles: List<Triangle> = if scale is some(found) { join(means, found) } else { [] }
-  prove every triangle in triangles { joins_pools(triangle, pools) } by {
-    prove every mean in triangle.tests() { means.has(mean.point) and means[mean.point] == mean }
-  }
-
-  usable = triangles.filter(triangle => is_usable(triangle, pools, limits))
-  prove every triangle: Triangle {
-    usable.has(triangle)
-      == (triangles.has(triangle) and are_within(tests_behind(triangle, pools), limits))
-  }
-
-  region: Region? = if scale is some(found) {
-    Region(pieces_of(usable, means), found)
-  } else {
-    none
-  }
-
-  prove every triangle: Triangle {
-    (region is some(built) and built.has(:triangle(triangle))) == usable.has(triangle)
-  }
-
-  Pooling {
-    pools,
-    usable_count: usable.size,
-    steps: proof_only(steps),
-    limits: proof_only(limits),
-    triangles: proof_only(triangles),
-    region,
-  }
+  surface = Surface.between(means_of(pools), limits, triangle => is_usable(triangle, pools, limits))
+  Pooling { pools, steps: proof_only(steps), limits: proof_only(limits), surface }
 }
+
+pub fn Pooling.usable_count(self) -> Size { @surface?.kept_count else 0 }
 
 // No mean replaces another, by `pool.means_differ`.
 fn means_of(pools: Map<Text, Pool>) -> Map<Point, Test> {
@@ -117,7 +83,6 @@ fn means_of(pools: Map<Text, Pool>) -> Map<Point, Test> {
 
 // It's the tests that count, since they can be further apart than their means.
 fn is_usable(triangle: Triangle, pools: Map<Text, Pool>, limits: Limits) -> Bool {
-  proved require joins_pools(triangle, pools)
   claim result == are_within(tests_behind(triangle, pools), limits)
 
   a = pools[triangle.a.name]
@@ -135,13 +100,13 @@ fn is_usable(triangle: Triangle, pools: Map<Text, Pool>, limits: Limits) -> Bool
 // The largest usable triangle that holds the point.
 pub fn Pooling.triangle_at(self, point: Point) -> Triangle? {
   claim if result is some(found) { @can_use(found) and found.holds(point) }
-  claim every other in @triangles {
+  claim every other in triangles_in(@surface) {
     if @can_use(other) and other.holds(point) {
       result is some(found) and other.area() <= found.area()
     }
   }
 
-  (try @region).triangle_at(point)
+  (try @surface).region.triangle_at(point)
 }
 
 // The order is by set point. The means could give another, as two may share a multiple in load.

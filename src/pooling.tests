@@ -3,6 +3,7 @@ import ./envelope { Envelope }
 import ./protocol
 import ./samples { FewRows, Small, Span, Step, at, model_scale, rows_of }
 import ./spelling { quantity }
+import ./surface { triangles_between }
 
 const fixed_rows: [(Small, Small, Small); 3] = [(-4, -3, 1), (3, -4, 0), (1, 4, -2)]
 
@@ -60,7 +61,7 @@ fn pools_in(triangle: Triangle, pools: [ModelPool]) -> List<ModelPool> {
 fn model_usable(pools: [ModelPool], limits: Limits) -> List<Triangle> {
   means = Map.of(pools, pool => (pool.mean.point, pool.mean))
   expect means.size == pools.size
-  join(means, model_scale(means.keys(), limits) else return []).filter(triangle => {
+  triangles_between(means, model_scale(means.keys(), limits) else return []).filter(triangle => {
     points = pools_in(triangle, pools).flat_map(pool => pool.tests.map(test => test.point))
     points.all(p => {
       points.all(q => p.load - q.load <= limits.load and p.angle - q.angle <= limits.angle)
@@ -81,7 +82,7 @@ test "every answer is the model's, in any order of rows" (
   unpooled = Envelope(model_standing(rows), limits)
   pools = model_pools(rows, steps)
   usable = model_usable(pools, limits)
-  expect envelope.pooling?.usable_count == usable.size
+  expect envelope.pooling?.usable_count() == usable.size
 
   for load in -5..=5 {
     for angle in -5..=5 {
