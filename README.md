@@ -134,6 +134,9 @@ rim, and beside a triangle that isn't usable. One side has the pools' means, and
 single tests with their scatter. So don't take a slope from the difference between two kinds of
 line.
 
+**One bad repeat moves its pool,** and only a `pool` request shows that, by the pool's lowest and
+highest force.
+
 **Tests may share a point.** They're sorted by force and then by name, and the middle one, or the
 earlier of two, stands for that point in `measured` and `blended` lines. All count in their pool.
 
@@ -218,7 +221,8 @@ add 256 to SKIP for the next page. A name that isn't spelled exactly as a pool's
 
 A batch that's too long gets `error TAG more than 256 questions`, and a datagram that isn't a
 request gets no reply. Datagrams can be lost or reordered, so give each request a new tag, and send
-it again if no reply comes. Asking changes nothing.
+it again if no reply comes. Asking changes nothing. A burst of requests can lose some even on one
+machine, with nothing logged.
 
 If the system won't send a reply, the server goes on, and writes a line on standard error such as
 `couldn't send a reply to 127.0.0.1:50412: refused`.
