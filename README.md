@@ -1,17 +1,23 @@
 # Inside the Tested Envelope
 
-A UDP server that tells a landing gear simulator a tire's force at any load and angle that the tests
-support. It joins the test points into Delaunay triangles, blends the three tests around each
-question, and treats very long triangles as gaps. Anywhere else it gives no force, only the nearest
-point that it could answer at.
+A tire is only tested at a few loads and angles, but a landing gear simulator needs its force at
+many others. This UDP server reads the tests from a CSV file and answers the simulator's questions.
+It joins the tests into triangles, and blends the three around each question. Beyond the tests, or
+in a gap between them, it gives no force, and offers the nearest point that it could answer at.
 
 ## Running it
+
+Build the server, and start it on the demo's made-up tests:
 
     stet build
     tmp/main --tests demo/tires.csv --port 7400 --max-load-span 15000 --max-angle-span 5
 
-It listens on 127.0.0.1 until it gets SIGTERM, and exits with 2 if it can't start. From another
-terminal:
+The file has the columns `test`, `load`, `angle` and `force`. The last two flags are the *span
+limits*, which say how far apart tests may be and still be blended. A triangle that's longer is a
+*gap*. The server listens only on 127.0.0.1, until it gets SIGTERM, and exits with 2 if it can't
+start.
+
+From another terminal, ask for the force at three pairs of load and angle:
 
     python3 - <<'END'
     import socket
@@ -21,18 +27,83 @@ terminal:
     print(client.recv(65536).decode(), end="")
     END
 
-prints
+That prints:
 
     answers 1
     measured 9610 0.279561316 4791.02193 T09 T02 T08
     blended 20590.956353 0.550727449 1743.87003 T10 T11 T18
     outside 99790 2
 
-The last question falls in a gap between two groups of tests. The demo's data is made up.
+The first point was tested, the second lies between tests, and the third falls in a gap. Each
+question gets one of these lines:
 
-**The tests** are a CSV file with the columns `test`, `load`, `angle` and `force`, in any units. A
-test's name is 1 to 32 printable ASCII characters with no spaces. Names must be unique, and so must
-points, unless you pool the tests. The points can't all be on one line.
+| Line | Meaning |
+|-|-|
+| `measured FORCE PER_LOAD PER_ANGLE TEST TEST TEST` | The first test was run at this very point. The slopes come from all three. |
+| `measured FORCE - - TEST` | The same, for a test with only gaps around it, which has no slopes. |
+| `blended FORCE PER_LOAD PER_ANGLE TEST TEST TEST` | This is the force on the plane through these three tests, with that plane's slopes. |
+| `pooled FORCE PER_LOAD PER_ANGLE POOL POOL POOL` | The same, through the means of these three pools. They're in order of their multiples: load, then angle. |
+| `mirrored LINE` | Only with `--mirror`. LINE is the line at the opposite angle, with the opposite force and slope by load. |
+| `outside LOAD ANGLE` | The point is beyond the tests or in a gap. This is the nearest one that isn't, or with `--mirror` the nearest that has a force. |
+| `invalid` | The line wasn't two numbers in range, with at most six decimal places. |
+
+PER_LOAD and PER_ANGLE are the slopes. Either is `-` if the triangle is too thin to give it. You
+only get `pooled` or `mirrored` if you turn on [pooling](#pooling-repeats-and-logged-sweeps) or
+[mirroring](#steering-the-other-way).
+
+## What's proved and what's only tested
+
+These are proved, for any table that loads and any request:
+
+- A question at a measured point gets exactly a test that was run there.
+- A `blended` force is the weighted average, to the millionth, of three real tests that surround
+  the point and are within the span limits of each other. It's never below or above all three.
+- A point is answered if, and only if, it was measured, is in one of the server's triangles that
+  isn't a gap, or can be mirrored. So a point beyond all the tests gets no force but a mirrored one.
+- A point that's offered is always answered.
+- A slope is given if, and only if, the cited triangle is thick enough that way, by the rule below.
+  It's that triangle's own slope, worked out as an exact fraction and then divided as floats.
+- Pooling never changes which points are answered. A pooled force is never below or above all the
+  tests in its three pools, and those are within the span limits of each other. Every test is in
+  exactly one pool, and paging through that pool lists it once.
+- `--mirror` never changes an answer that has a force without it, or makes an offer further off. A
+  mirrored force is always marked, and is exactly the opposite of the one at the opposite angle.
+- Each row that the CSV reader gives becomes a test with exactly its name and numbers, or else the
+  server doesn't start. No test comes from a row that begins with `#`.
+- In a batch of up to 256, each question gets its own answer, in order. A reply fits in one
+  datagram, and is sent once, to its own client alone.
+
+The proofs assume the claims of Stet's libraries, and that memory, stack and time don't run out.
+They stop at the socket, where a datagram can still be lost. They also rely on three checks that
+are made as the server runs:
+
+- As it starts, it checks that the triangles leave no hole among the tests, and stops if they do.
+- It checks that each rounded point that it might offer is still inside, and else offers a corner.
+- It checks that each slope's text is one word of at most 16 bytes.
+
+These are only tested:
+
+- The triangles are the Delaunay ones, and distance is measured as described below. Those two decide
+  which tests an answer cites, and where the gaps fall.
+- The offered point is the nearest, though it may not be beside a triangle that's thinner than a
+  millionth.
+- A slope's nine digits are close to its fraction. A blend's halves round to even, and the finer
+  points of how a line is written are right.
+- The flags and the CSV file are split up correctly, a valid table loads, and the order of its rows
+  changes no answer.
+- The log and the complaints say the right things, and the server keeps serving until it's told to
+  stop.
+- The advice on limits below leaves no gap between wobbling sweeps, clear of the outer ones' wobble.
+
+`stet prove` runs the proofs, and with `--list-claims` gives each one exactly. `stet test --scripts`
+runs the tests, including test/real_server.py, which compares the built server with exact fractions
+on tables of up to 100,000 tests.
+
+## The file of tests
+
+The numbers may be in any units, and the rows in any order. A test's name is 1 to 32 printable ASCII
+characters with no spaces. Names must be unique, and so must points, unless you pool the tests. The
+points can't all be on one line.
 
 **To drop a test, delete its row.** The file has no comments. If the first cell of any row after the
 header begins with `#`, the server doesn't start, and gives that line's number. That holds after
@@ -45,8 +116,33 @@ rows up to the next one. The count won't show a cut inside the very last number.
 
 **Numbers,** in the file, the flags and the questions, are exact decimals with at most six places.
 One with more is refused and not rounded, so format them with `%.6f`. A load or a force is within
-±100,000,000, and an angle within ±360. A slope has nine significant digits, and may have an
-exponent.
+±100,000,000, and an angle within ±360. Blends and means are rounded to six places, with halves
+going to even, and are written without needless zeros. A slope has nine significant digits, and may
+have an exponent.
+
+## The protocol
+
+A request is one datagram of text. To ask for forces, send the line `ask TAG`, and then up to 256
+lines of `LOAD ANGLE`. The tag is any word of up to 64 printable ASCII characters. The reply is one
+datagram, of under 48 KB: the line `answers TAG`, and then each question's line from the table
+above, in order. A load and an angle are numbers as in the file.
+
+To see the tests in a pool, send the single line `pool TAG NAME SKIP`, where SKIP is one to nine
+digits. The reply begins with `tests TAG COUNT LOAD ANGLE FORCE LOWEST HIGHEST`: the pool's count of
+tests, its three means, and its lowest and highest force. Its tests follow in ASCII order of name,
+each as a line `TEST LOAD ANGLE FORCE`. The first SKIP are left out and at most 256 are given, so
+add 256 to SKIP for the next page. A name that isn't spelled exactly as a pool's gets
+`error TAG no such pool`, as does any name if pooling is off.
+
+A batch that's too long gets `error TAG more than 256 questions`, and a datagram that isn't a
+request gets no reply. Datagrams can be lost or reordered, so give each request a new tag, and send
+it again if no reply comes. Asking changes nothing. A burst of requests can lose some even on one
+machine, with nothing logged.
+
+If the system won't send a reply, the server goes on, and writes a line on standard error such as
+`couldn't send a reply to 127.0.0.1:50412: refused`.
+
+## Gaps, slopes and distance
 
 **A gap** is a triangle whose loads differ by more than `--max-load-span`, or whose angles differ by
 more than `--max-angle-span`. Both flags are required, since the file can't say how far it's safe to
@@ -64,6 +160,20 @@ blend. Choose each from your test plan:
 The demo's loads step by 10,000 and its angles by up to 4, with nothing between loads of 60,000 and
 100,000. So it takes 15000 and 5. The server logs how many triangles are gaps as it starts.
 
+**A slope is withheld,** and written `-`, if the cited triangle is too thin that way. Its *run in
+load* is the longest line at one angle that fits in it: twice its area, divided by its spread in
+angle. The slope by load needs a run of at least a twentieth of `--max-load-span`. Likewise, the
+slope by angle needs a *run in angle*, twice the area divided by the spread in load, of a twentieth
+of `--max-angle-span`. So in the demo, `20000 3` gets `blended 8531.4 - 2377.8 T01 T02 T03`.
+
+That rule can't tell every bad slope. It looks only at where the tests are, so noise or a curve in
+the force can still spoil a slope that's given, most of all when its run is barely long enough. With
+`--max-load-span 2500`, that same question gets a slope by load of 9.32, where the tire's is about
+0.4.
+
+**Where triangles share** a side or a corner, the largest that isn't a gap is cited, or for pools
+the largest that's usable.
+
 **Distance** measures load as a share of `--max-load-span`, or of the tested range of loads if
 that's smaller. It measures angle likewise. That chooses the triangles and the nearest point. For
 triangles of pools, the range is that of the pools' means. So:
@@ -77,17 +187,6 @@ triangles of pools, the range is that of the pools' means. So:
 - Thin triangles along a wobbling edge can still be gaps, since they join tests that are far apart
   along it. So a point within the wobble of an outer sweep may be refused, and the log may count
   gaps in a campaign that has no sample missing.
-
-**A slope is withheld,** and written `-`, if the cited triangle is too thin that way. Its *run in
-load* is the longest line at one angle that fits in it: twice its area, divided by its spread in
-angle. The slope by load needs a run of at least a twentieth of `--max-load-span`. Likewise, the
-slope by angle needs a *run in angle*, twice the area divided by the spread in load, of a twentieth
-of `--max-angle-span`. So in the demo, `20000 3` gets `blended 8531.4 - 2377.8 T01 T02 T03`.
-
-That rule can't tell every bad slope. It looks only at where the tests are, so noise or a curve in
-the force can still spoil a slope that's given, most of all when its run is barely long enough. With
-`--max-load-span 2500`, that same question gets a slope by load of 9.32, where the tire's is about
-0.4.
 
 ## Pooling repeats and logged sweeps
 
@@ -194,146 +293,16 @@ tests begin at 2 degrees, there's still no force between -2 and 2.
 **The force can jump** where `mirrored` meets another kind of line, as far as the tests aren't
 symmetric. If they end at an angle of 0 with a force of 135, then just below 0 it's about -135.
 
-## The protocol
+## Speed
 
-A request is one datagram of text. To ask for forces, send the line `ask TAG`, and then up to 256
-lines of `LOAD ANGLE`. The tag is any word of up to 64 printable ASCII characters. The reply is one
-datagram, of under 48 KB: the line `answers TAG`, and then a line for each question, in order.
+A table of 100,000 tests takes up to a second and about 135 MB to load, and a question in a batch
+then takes a few microseconds. If each test has a pool of its own, loading takes about twice the
+time and memory.
 
-| Line | Meaning |
-|-|-|
-| `measured FORCE PER_LOAD PER_ANGLE TEST TEST TEST` | The first test was run at this very point. The slopes come from all three. |
-| `measured FORCE - - TEST` | The same, for a test with only gaps around it, which has no slopes. |
-| `blended FORCE PER_LOAD PER_ANGLE TEST TEST TEST` | The force on the plane through these three tests, and that plane's slopes. |
-| `pooled FORCE PER_LOAD PER_ANGLE POOL POOL POOL` | The same, through the means of these three pools. They're in order of their multiples: load, then angle. |
-| `mirrored LINE` | Only with `--mirror`. LINE is the twin's line, of a kind above, with the opposite force and slope by load. |
-| `outside LOAD ANGLE` | The point is beyond the tests or in a gap. This is the nearest one that isn't, or with `--mirror` the nearest that has a force. |
-| `invalid` | The line wasn't two numbers as described above. |
+Questions are far slower if the tests form a ring, an L or a cross, or a dense sweep with only a few
+tests beside it. At the center of a ring of 100,000 tests, one has taken from 21 to 42 ms, depending
+on the machine. With `--mirror`, a refusal at a negative angle takes two searches, and there it has
+taken from 44 to 88 ms.
 
-On a line with three tests or pools, either slope or both may be `-`.
-
-To see the tests in a pool, send the single line `pool TAG NAME SKIP`, where SKIP is one to nine
-digits. The reply begins with `tests TAG COUNT LOAD ANGLE FORCE LOWEST HIGHEST`: the pool's count of
-tests, its three means, and its lowest and highest force. Its tests follow in ASCII order of name,
-each as a line `TEST LOAD ANGLE FORCE`. The first SKIP are left out and at most 256 are given, so
-add 256 to SKIP for the next page. A name that isn't spelled exactly as a pool's gets
-`error TAG no such pool`, as does any name if pooling is off.
-
-A batch that's too long gets `error TAG more than 256 questions`, and a datagram that isn't a
-request gets no reply. Datagrams can be lost or reordered, so give each request a new tag, and send
-it again if no reply comes. Asking changes nothing. A burst of requests can lose some even on one
-machine, with nothing logged.
-
-If the system won't send a reply, the server goes on, and writes a line on standard error such as
-`couldn't send a reply to 127.0.0.1:50412: refused`.
-
-## What's proved
-
-For any tests that were loaded, and any question, without `--mirror`:
-
-- A question at a measured point gets exactly a test that was run there, which is the middle one if
-  there are several. The answer cites a triangle with that test as a corner, unless all of those are
-  gaps. No other point is called measured.
-- A blend cites three real tests that surround the point and are within the span limits of each
-  other. Its force is their weighted average to the nearest millionth, and is never below or above
-  all three.
-- Each slope is given if, and only if, the cited triangle's run that way is long enough.
-- The slopes are those of the plane through the three cited tests. They're worked out as exact
-  fractions, and then divided as floats. What's proved of slopes below is about those fractions.
-- Following the slopes from one blend gives any other in the same triangle, to within a millionth.
-  Following a given slope for a twentieth of its span limit never changes the force by more than the
-  three tests differ.
-- On a side or a corner that triangles share, the largest that isn't a gap is the one that's cited.
-- A point is flagged as outside if, and only if, it's neither a measured point nor in a triangle
-  that's within the span limits. No such triangle is dropped once the tests have been joined.
-- A point that's beyond all the tests is always flagged. One that's between them is only flagged if
-  it's in a triangle that's too long, which rests on the check for holes below.
-- The span limits are the values that were read from the two flags.
-- The point that's offered instead is never itself outside.
-
-With pooling:
-
-- The same points are flagged as outside as without it. The steps are the values that were read from
-  the two flags. Without them there are no pools, and no two tests share a point.
-- Each test is in exactly one pool, once, and that pool's name is the multiples that it rounds to. A
-  pool's means are exact to the millionth, with halves to even. Its lowest and highest forces
-  are its tests' own, and its tests are in order of name. No two pools' means are at one point.
-- A point that would be blended is pooled if, and only if, a usable triangle holds it. The largest
-  is cited, with its pools in order. No usable triangle is dropped once the pools have been joined.
-- A pooled force is the weighted average of the three means, to the nearest millionth. It's never
-  below or above all the tests in those pools, which are all within the span limits of each other.
-  What's proved of slopes holds for it too, of the pools' means.
-- The reply to `pool` has that pool's numbers, and then just the next 256 of its tests after SKIP,
-  or all that are left. So paging lists each test once. Any other name gets the error.
-
-With `--mirror`:
-
-- Mirroring is on if, and only if, the flag was read. The rules above still hold for every question
-  at an angle of 0 or more, and for every force that isn't marked `mirrored`.
-- An answer that has a force without mirroring is just the same with it.
-- An answer is `mirrored` if, and only if, its angle is negative, its twin is in the tested region,
-  and its own point isn't.
-- A mirrored answer is of the twin's kind, cites the same names, and has exactly the opposite force.
-  Its slope by load is the opposite of the twin's, and its slope by angle is the same. Each is
-  withheld just if the twin's is.
-- A point is flagged as outside if, and only if, it isn't in the tested region and can't be
-  mirrored. The point that it's offered is never itself outside, and is never further off than the
-  one that's offered without mirroring. At a negative angle, it's the twin's offer, turned over, if
-  that would be answered and is no further off than the point's own. Otherwise it's the point's own.
-  These distances are compared exactly. How much each axis weighs in them is only tested.
-
-From the file to the socket:
-
-- Each row that the CSV reader gives becomes a test, with exactly its name and numbers, or else the
-  server doesn't start. No two tests have the same name.
-- No test comes from a row whose first cell begins with `#`, after any spaces. The line number in
-  the complaint is only tested.
-- The reply to a request of up to 256 questions has its tag, and then one line for each question, in
-  the same order. Each line is that question's own answer, as in the table above, with forces and
-  points written exactly. A line is `invalid` just when its question isn't two numbers in range.
-- Every reply is under 48,000 bytes, and so fits in one datagram.
-- Working out a reply always ends. It can't panic, unless it runs out of stack or the check on a
-  slope's text fails.
-- Each request that's handled gets that reply, sent once and to its own sender. The server sends no
-  other datagram.
-- For each reply that the system doesn't report as sent, one line is logged. Its words are only
-  tested.
-
-The proofs assume the claims of Stet's libraries, and that memory and time don't run out. Time can:
-a request that takes over 10 s of CPU time gets no reply, however often it's sent, so split it into
-smaller batches. The proofs stop at the socket, where a datagram can still be lost.
-
-These are checked at run time, and the proofs rely on the checks:
-
-- **The triangles have no hole.** The triangulation isn't proved, so the server checks as it starts
-  that each side is shared or on the tests' outline, and stops if one isn't. It's proved that
-  triangles which pass cover everything between the tests.
-- **A slope's text is one word of at most 16 bytes.** That's checked each time that one is written.
-- **An offered point is still inside after rounding.** Each candidate is checked on every call, and
-  a corner stands in if none passes.
-
-These are only tested:
-
-- That the triangles are the Delaunay ones, so that they don't overlap and have tests only at their
-  corners. This decides which tests or pools an answer cites, and where the gaps fall.
-- That distance is measured as described above, and that the advised limits leave no gap between
-  wobbling sweeps, clear of the outer ones' wobble.
-- That the offered point is the nearest. It may not be beside a triangle that's thinner than a
-  millionth.
-- How close a slope's nine digits are to its exact fraction.
-- That a blend that falls halfway rounds to even, and that no number ends in needless zeros.
-- That a mirrored line's slopes have the same digits as its twin's, that a zero slope has no sign,
-  and that its tests are named in the same order.
-- The counts that are logged, and that the order of the rows changes no answer.
-- Splitting the CSV file into rows and columns, and reading the flags.
-- That a valid table is accepted, and passes the check for holes. While it loads, overflow and
-  indexes are checked at run time.
-- That the server goes on taking requests until it's told to stop, even after a reply that isn't
-  sent.
-
-test/real_server.py compares the built server with exact fractions, and runs tables of 100,000
-tests. Those take about a second and 175 MB to load. A question in a batch then takes about 5 µs,
-but up to 30 ms if the tests form a ring, an L or a cross, or a dense sweep with only a few tests
-beside it. With `--mirror`, a refusal at a negative angle takes two searches, and so up to twice as
-long. If each test has a pool of its own, loading takes about two seconds and 300 MB, and a question
-about 8 µs.
+A request that takes over 10 s of CPU time gets no reply, however often it's sent. A full batch at
+the center of such a ring can take that long, so split it into smaller ones.
